@@ -1,0 +1,22 @@
+# Notes
+
+## Open questions about the spec
+
+- **What is a "ratio of polynomials"?** It could be the term itself, a(n) = P(n)/Q(n), or the step
+  from one term to the next, a(n)/a(n-1) = P(n)/Q(n). The server tries both. A generating function
+  that is such a ratio is the same thing as a linear recurrence.
+- **What is "simplest"?** Here it is the formula with the fewest fitted numbers, however many digits
+  they have.
+- **What is a "call"?** Here it is one TCP connection.
+- **Should the server ask for terms when it has no guess?** It doesn't, since terms are costly and
+  the spec asks for them only to test survivors. The call ends with no answer.
+
+## Rules that must always hold
+
+1. Every standing guess reproduces every term that I supplied, exactly.
+2. A formula is called tested only after it predicted a term that wasn't used to fit it.
+3. A guess is retracted when it gets a term wrong, and only then.
+4. The answer is the simplest guess still standing, and its predictions follow from its formula.
+5. Waiting for one sequence's next term never delays another sequence, and I may take as long as I
+   need.
+6. The formula that I read is the formula that was checked.
