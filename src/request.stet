@@ -1,0 +1,52 @@
+// Reads the lines that a notebook sends.
+import big { Integer }
+
+const max_opening_terms = 100
+const max_digits = 1000
+const max_first_index = 1_000_000
+
+// This leaves room for each term's sign and separator, and for the options.
+pub const max_line_size = max_opening_terms * (max_digits + 4) + 256
+
+const separators = ascii_set(" \t,")
+
+pub data Opening { first_index: Size, terms: List<Integer> }
+
+// The reason is sent to the notebook. It never quotes the line, which could hold anything.
+pub data BadLine { reason: Text }
+
+// Reads a line such as "sequence from=1 1, 4, 9, 16".
+pub fn parse_opening(line: [u8]) -> Opening {
+  words = split_words(line)
+  if words.first() != "sequence" { fail BadLine { reason: "expected: sequence TERM TERM ..." } }
+
+  var opening = Opening { first_index: 0, terms: [] }
+  for word in words[1..] {
+    match word.cut('=') {
+      (_, none) => opening.terms.push(parse_term(word))
+      ("from", some(value)) => opening.first_index = parse_option("from", value, 0, max_first_index)
+      else => fail BadLine { reason: "unknown option" }
+    }
+  }
+
+  if not (1 <= opening.terms.size <= max_opening_terms) {
+    fail BadLine { reason: "a sequence opens with 1 to {max_opening_terms} terms" }
+  }
+
+  opening
+}
+
+fn split_words(line: [u8]) -> List<Str> {
+  text = line.utf8() else fail BadLine { reason: "the line isn't UTF-8" }
+  text.split_in(separators).filter(word => not word.is_empty())
+}
+
+fn parse_term(word: Str) -> Integer {
+  Integer.parse_decimal(word, max_digits)
+    else fail BadLine { reason: "a term is an integer of at most {max_digits} digits" }
+}
+
+fn parse_option(name: Str, value: Str, low: Size, high: Size) -> Size {
+  if value.to_int() is some(number) and low <= number <= high { return number }
+  fail BadLine { reason: "{name} must be {low} to {high}" }
+}

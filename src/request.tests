@@ -1,0 +1,34 @@
+import ./helpers { integers }
+
+test "terms are separated by spaces or commas" {
+  expect parse_opening("sequence 1, -2,+3\t4 ").terms == integers([1, -2, 3, 4])
+}
+
+test "the first index is 0 unless the notebook gives one" {
+  expect parse_opening("sequence 7").first_index == 0
+  expect parse_opening("sequence from=1000000 7").first_index == 1_000_000
+}
+
+test "a malformed opening is refused" {
+  line = each(
+    "",
+    "term 0 1",
+    "sequence",
+    "sequence from=1",
+    "sequence 1.5",
+    "sequence 1 - 2",
+    "sequence from=-1 1",
+    "sequence from=1000001 1",
+    "sequence from= 1",
+    "sequence to=3 1",
+  )
+  expect parse_opening(line) fails BadLine { .. }
+}
+
+test "the largest opening fits in a line, and a larger one is refused" {
+  largest = "sequence from=1000000" + ", -{"9".repeat(1000)}".repeat(100)
+  expect largest.size <= max_line_size
+  expect parse_opening(largest).terms.size == 100
+  expect parse_opening("sequence" + " 1".repeat(101)) fails BadLine { .. }
+  expect parse_opening("sequence " + "9".repeat(1001)) fails BadLine { .. }
+}
