@@ -1,0 +1,45 @@
+import ./helpers { closed_form, integers, plain }
+import ./notation
+
+type Small = Int where -9 <= it <= 9
+type Smalls = List<Small> where 1 <= it.size <= 5
+type Index = Int where 0 <= it <= 1_000_000
+
+// The formula that a method finds, as the notebook would read it.
+fn found(method: Method, values: [Int], first_index: Size = 0) -> Text {
+  notation.write(method.fit(integers(values), first_index) else return "nothing")
+}
+
+// The first `count` terms of a formula that always gives integers.
+fn terms_of(formula: Formula, count: Int) -> List<Integer> {
+  var terms = List<Integer>()
+  for _ in 0..count {
+    terms.push(formula.next(terms) else panic("the formula gives integers"))
+  }
+
+  terms
+}
+
+test "polynomials are found in lowest terms" {
+  expect found(:polynomial, [0, 0]) == "a(n) = 0"
+  expect found(:polynomial, [1, 4, 9, 16]) == "a(n) = n^2 + 2*n + 1"
+  expect found(:polynomial, [1, 4, 9, 16], 1) == "a(n) = n^2"
+  expect found(:polynomial, [1, 2, 4, 8, 16, 31], 1)
+    == "a(n) = (n^4 - 6*n^3 + 23*n^2 - 18*n + 24)/24"
+}
+
+test "a polynomial needs a term to spare" {
+  expect found(:polynomial, [7]) == "nothing"
+  expect found(:polynomial, [1, 4, 9]) == "nothing"
+}
+
+test "any polynomial is recovered from one term more than its size" (
+  coefficients: Smalls,
+  first_index: Index,
+) {
+  hidden = plain(closed_form(coefficients, [1]), first_index)
+  terms = terms_of(hidden, coefficients.size + 1)
+  guess = Method.polynomial.fit(terms, first_index) else panic("nothing was found")
+  expect terms_of(guess, 20) == terms_of(hidden, 20)
+  expect guess.size() <= hidden.size()
+}
