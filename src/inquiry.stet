@@ -1,0 +1,106 @@
+// What one call knows: the terms so far, and the guesses that still stand.
+import big { Integer }
+import ./formula { Formula }
+import ./method { Method }
+
+pub type Guess {
+  pub readonly id: Int,
+  pub readonly method: Method,
+  pub readonly formula: Formula,
+  // How many terms were known when the guess was made. It can't have been fitted to later ones.
+  pub readonly fitted_count: Size,
+}
+
+pub type Inquiry {
+  pub readonly first_index: Size,
+  // How many fresh terms each strand of a formula has to predict.
+  pub readonly required_tests: Size,
+  pub readonly terms: List<Integer>,
+  pub readonly standing: List<Guess> = [],
+  last_id: Int = 0,
+} where required_tests >= 1
+  // Every standing guess reproduces all the supplied terms.
+  claim every guess in @standing {
+    guess.formula.first_index == @first_index and guess.formula.reproduces(@terms)
+  }
+
+pub fn Inquiry.new(first_index: Size, required_tests: Size, take terms: List<Integer>) -> Inquiry {
+  require required_tests >= 1
+  claim result.terms == terms and result.standing.is_empty()
+
+  Inquiry { first_index, required_tests, terms }
+}
+
+// The index of the first term that hasn't been supplied.
+pub fn Inquiry.next_index(self) -> Int { @first_index + @terms.size }
+
+// Lets a formula stand as a guess, or returns none if it doesn't reproduce the terms.
+pub fn Inquiry.propose(edit self, method: Method, take formula: Formula) -> Guess? {
+  claim (result is not none) == (formula.first_index == @first_index and formula.reproduces(@terms))
+  claim @terms == old @terms
+  claim match result {
+    some(guess) => @standing == old @standing + [guess]
+      and guess.formula == formula
+      and guess.fitted_count == @terms.size
+    none => @standing == old @standing
+  }
+
+  if formula.first_index != @first_index or not formula.fits(@terms) { return none }
+  @last_id += 1
+  guess = Guess { id: @last_id, method, formula, fitted_count: @terms.size }
+  @standing.push(guess)
+  guess
+}
+
+// Records the next term, and returns the guesses that it refutes, which no longer stand.
+pub fn Inquiry.add_term(edit self, take term: Integer) -> List<Guess> {
+  claim @terms == old @terms + [term]
+  claim @standing == (old @standing).filter(guess => guess.formula.gives(old @terms, term.value()))
+  claim result == (old @standing).filter(guess => not guess.formula.gives(old @terms, term.value()))
+
+  var kept = List<Guess>(), refuted = List<Guess>()
+  for guess in @standing {
+    if guess.formula.predicts(@terms, term) { kept.push(guess) } else { refuted.push(guess) }
+  }
+
+  @standing = kept
+  @terms.push(term)
+  refuted
+}
+
+// A fresh term only tests its own strand, so an interleaving needs more of them.
+pub fn Inquiry.is_tested(self, guess: Guess) -> Bool {
+  // A guess that's called tested has predicted a term that came after it was made.
+  claim if result and @standing.has(guess) {
+    guess.fitted_count < @terms.size
+      and guess.formula.gives(@terms[..guess.fitted_count], @terms[guess.fitted_count].value())
+  }
+
+  @terms.size - guess.fitted_count >= @required_tests * guess.formula.strands.size
+}
+
+// Ties go by method and not by id, so the answer doesn't depend on who won a race.
+pub fn Inquiry.simplest(self) -> Guess? {
+  claim (result is none) == @standing.is_empty()
+  claim if result is some(best) {
+    @standing.has(best) and every guess in @standing { best.formula.size() <= guess.formula.size() }
+  }
+
+  @standing.min_by(guess => (guess.formula.size(), Int(guess.method)))
+}
+
+// Whether there's a guess that would be the answer, but that hasn't been tested.
+pub fn Inquiry.needs_term(self) -> Bool { @simplest() is some(best) and not @is_tested(best) }
+
+// Returns the next `count` terms by the guess, or those before the first that isn't an integer.
+pub fn Inquiry.predictions(self, guess: Guess, count: Size) -> List<Integer> {
+  claim every at in 0..result.size {
+    guess.formula.gives(@terms + result[..at], result[at].value())
+  }
+
+  claim result.size == count or every term: Int { not guess.formula.gives(@terms + result, term) }
+
+  var terms = copy @terms
+  for _ in 0..count { terms.push(guess.formula.next(terms) else break) }
+  terms.split_off(@terms.size)
+}
