@@ -1,5 +1,5 @@
 // These tests run the real main on a simulated network and clock.
-import server/scenarios { wait, write_bytes }
+import server/scenarios { checkpoint, close, send_sigterm, wait, write_bytes }
 
 fn with_server(scenario: fn()) {
   scenarios.run(main, settings: ["--listen", "127.0.0.1:8090"], scenario)
@@ -32,5 +32,76 @@ test "a call that never opens is dropped" with scenarios {
     expect send("a", "sequence 1 2") == []
     wait(2m)
     expect send("a", "") == ["error no whole line arrived in time"]
+  })
+}
+
+// Four terms that only a polynomial explains.
+const squares = "sequence from=1 2 5 10 17\n"
+const squares_guessed: List<Text> = ["guess 1 polynomial a(n) = n^2 + 1", "need 5"]
+
+fn answer_in(lines: [Text]) -> Text {
+  lines.first_where(line => line.starts_with("answer")) else ""
+}
+
+test "a guess that predicts a fresh term is tested, and ends the call" with scenarios {
+  with_server(() => {
+    expect send("a", squares) == squares_guessed
+    expect send("a", "term 5 26\n")
+      == ["tested 1", "answer 1 tested polynomial a(n) = n^2 + 1"]
+        + List.filled_by(10, at => "predict {at + 6} {(at + 6) * (at + 6) + 1}")
+        + ["done"]
+  })
+}
+
+test "a guess that misses a fresh term is retracted" with scenarios {
+  with_server(() => {
+    expect send("a", squares) == squares_guessed
+    expect send("a", "term 5 1000\n") == ["retract 1 5 26", "done"]
+  })
+}
+
+test "a notebook that stops gets an untested answer" with scenarios {
+  with_server(() => {
+    expect send("a", squares) == squares_guessed
+    expect answer_in(send("a", "stop\n")) == "answer 1 untested polynomial a(n) = n^2 + 1"
+  })
+}
+
+test "a notebook can ask for more tests, and can send terms before they're needed" with scenarios {
+  with_server(() => {
+    lines = send("a", "sequence tests=3 from=1 2 5 10 17\nterm 5 26\nterm 6 37\n")
+    expect lines.last() == "need 7" and not lines.has("tested 1")
+    expect send("a", "term 7 50\n").has("tested 1")
+  })
+}
+
+test "a term for another index ends the call, and refutes nothing" with scenarios {
+  with_server(() => {
+    expect send("a", squares) == squares_guessed
+    expect send("a", "term 4 17\n") == ["error expected: term 5 VALUE, or stop"]
+  })
+}
+
+test "a term may take a month, and other calls go on meanwhile" with scenarios {
+  with_server(() => {
+    expect send("slow", squares) == squares_guessed
+    expect send("halfway", squares + "term 5 2") == squares_guessed
+    expect send("gone", squares) == squares_guessed
+    close("gone")
+
+    expect send("quick", squares + "term 5 26\n").last() == "done"
+    wait(24h * 30)
+    expect send("slow", "term 5 26\n").has("tested 1")
+  })
+}
+
+test "a shutdown doesn't wait for a term" with scenarios {
+  with_server(() => {
+    expect send("a", squares) == squares_guessed
+    since = checkpoint()
+    send_sigterm()
+    expect since.exit_codes() == [0]
+    expect checkpoint().at - since.at < 1000
+    expect send("a", "") == ["error the server is shutting down"]
   })
 }

@@ -4,27 +4,32 @@ import big { Integer }
 const max_opening_terms = 100
 const max_digits = 1000
 const max_first_index = 1_000_000
+const max_tests = 20
 
 // This leaves room for each term's sign and separator, and for the options.
 pub const max_line_size = max_opening_terms * (max_digits + 4) + 256
 
 const separators = ascii_set(" \t,")
 
-pub data Opening { first_index: Size, terms: List<Integer> }
+pub data Opening { first_index: Size = 0, required_tests: Size = 1, terms: List<Integer> = [] }
+
+// What a notebook says when it has been asked for a term.
+pub type Response = term(Integer) | stop
 
 // The reason is sent to the notebook. It never quotes the line, which could hold anything.
 pub data BadLine { reason: Text }
 
-// Reads a line such as "sequence from=1 1, 4, 9, 16".
+// Reads a line such as "sequence from=1 tests=2 1, 4, 9, 16".
 pub fn parse_opening(line: [u8]) -> Opening {
   words = split_words(line)
   if words.first() != "sequence" { fail BadLine { reason: "expected: sequence TERM TERM ..." } }
 
-  var opening = Opening { first_index: 0, terms: [] }
+  var opening = Opening {}
   for word in words[1..] {
     match word.cut('=') {
       (_, none) => opening.terms.push(parse_term(word))
       ("from", some(value)) => opening.first_index = parse_option("from", value, 0, max_first_index)
+      ("tests", some(value)) => opening.required_tests = parse_option("tests", value, 1, max_tests)
       else => fail BadLine { reason: "unknown option" }
     }
   }
@@ -34,6 +39,15 @@ pub fn parse_opening(line: [u8]) -> Opening {
   }
 
   opening
+}
+
+// A term has to name its index, so that a repeated or skipped one can't refute a good guess.
+pub fn parse_response(line: [u8], asked_index: Int) -> Response {
+  match split_words(line) {
+    ["term", index, value] if index.to_int() == asked_index => :term(parse_term(value))
+    ["stop"] => :stop
+    else => fail BadLine { reason: "expected: term {asked_index} VALUE, or stop" }
+  }
 }
 
 fn split_words(line: [u8]) -> List<Str> {

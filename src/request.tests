@@ -20,6 +20,8 @@ test "a malformed opening is refused" {
     "sequence from=-1 1",
     "sequence from=1000001 1",
     "sequence from= 1",
+    "sequence tests=0 1",
+    "sequence tests=21 1",
     "sequence to=3 1",
   )
   expect parse_opening(line) fails BadLine { .. }
@@ -31,4 +33,12 @@ test "the largest opening fits in a line, and a larger one is refused" {
   expect parse_opening(largest).terms.size == 100
   expect parse_opening("sequence" + " 1".repeat(101)) fails BadLine { .. }
   expect parse_opening("sequence " + "9".repeat(1001)) fails BadLine { .. }
+}
+
+test "a response is the term that was asked for, or stop" {
+  expect parse_response("term 8 -34", 8) == :term(Integer.from_int(-34))
+  expect parse_response("stop", 8) == :stop
+
+  line = each("", "34", "term 8", "term 7 34", "term 9 34", "term 8 34 55", "term 8 1/2", "stop 8")
+  expect parse_response(line, 8) fails BadLine { .. }
 }
