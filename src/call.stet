@@ -4,6 +4,7 @@ import tasks
 import server/listener { Connection }
 import ./inquiry { Inquiry }
 import ./method { Method }
+import ./relation { TooLarge }
 import ./reply
 import ./request
 
@@ -45,7 +46,12 @@ fn search(edit connection: Connection, edit inquiry: Inquiry) {
   connection.flush()
   for method in Method.all {
     if inquiry.standing.any(guess => guess.method == method) { continue }
-    formula = method.fit(inquiry.terms, inquiry.first_index) else continue
+    found = method.fit(inquiry.terms, inquiry.first_index) catch TooLarge {} {
+      connection.send(reply.gave_up(method))
+      continue
+    }
+
+    formula = found else continue
     guess = inquiry.propose(method, formula) else panic("a method's formula fits the terms")
     connection.send(reply.guess(guess))
   }

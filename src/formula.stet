@@ -114,6 +114,11 @@ pub fn Formula.fits(self, terms: [Integer]) -> Bool {
   true
 }
 
+// Whether the rule fits the terms as a formula's only strand.
+pub fn Rule.fits(self, terms: [Integer], first_index: Size) -> Bool {
+  Formula { first_index, strands: [self] }.fits(terms)
+}
+
 // How many numbers were fitted. The divisor's first coefficient doesn't count, as scaling the whole
 // equation changes nothing.
 pub fn Rule.size(self) -> Int {

@@ -1,4 +1,5 @@
 // These tests run the real main on a simulated network and clock.
+import big { Integer }
 import server/scenarios { checkpoint, close, send_sigterm, wait, write_bytes }
 
 fn with_server(scenario: fn()) {
@@ -103,5 +104,32 @@ test "a shutdown doesn't wait for a term" with scenarios {
     expect since.exit_codes() == [0]
     expect checkpoint().at - since.at < 1000
     expect send("a", "") == ["error the server is shutting down"]
+  })
+}
+
+test "Moser's circle looks like doubling until a fresh term refutes that" with scenarios {
+  with_server(() => {
+    moser = "polynomial a(n) = (n^4 - 6*n^3 + 23*n^2 - 18*n + 24)/24"
+    expect send("a", "sequence from=1 1 2 4 8 16\n")
+      == ["guess 1 recurrence a(1) = 1, a(n) = 2*a(n-1)", "need 6"]
+    expect send("a", "term 6 31\n") == ["retract 1 6 32", "guess 2 {moser}", "need 7"]
+    expect answer_in(send("a", "term 7 57\n")) == "answer 2 tested {moser}"
+  })
+}
+
+test "a prediction that isn't an integer is never rounded" with scenarios {
+  with_server(() => {
+    expect send("a", "sequence 24 12 6\nstop\n").last_items(3)
+      == ["predict 3 3", "predict 4 none", "done"]
+    expect send("b", "sequence 12 6 3\nterm 3 1\n").has("retract 1 3 none")
+  })
+}
+
+test "a method says so when its formula is too large to find" with scenarios {
+  with_server(() => {
+    // The zeros make half of the equations trivial, so a recurrence fits any numbers between them.
+    numbers = [2, 3, 5, 7, 11, 13].map(base => Integer.from_int(base).pow(890))
+    expect send("a", "sequence 0 {numbers.map(number => "{number} 0").join(" ")}\n")
+      == ["gave_up recurrence", "done"]
   })
 }

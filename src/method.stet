@@ -2,15 +2,17 @@
 import big { Integer }
 import ./differences
 import ./formula { Formula }
+import ./recurrence
 
 // Of two formulas with the same size, the one whose method comes first here is the simpler.
-pub type Method = | polynomial
+pub type Method = polynomial | recurrence
 
 // Returns the method's smallest formula for the terms. A formula has to be smaller than the number
 // of terms, since any terms at all can be fitted by one that isn't.
 pub fn Method.fit(self, terms: [Integer], first_index: Size) -> Formula? {
   rule = try match self {
     :polynomial => differences.fit_polynomial(terms, first_index)
+    :recurrence => recurrence.fit(terms, first_index)
   }
 
   Formula { first_index, strands: [rule] }

@@ -1,11 +1,14 @@
 // The lines that tell a notebook about its guesses.
 import big { Integer }
 import ./inquiry { Guess, Inquiry }
+import ./method { Method }
 import ./notation
 
 const prediction_count = 10
 
 pub fn guess(made: Guess) -> Text { "guess {made.id} {describe(made)}\n" }
+
+pub fn gave_up(method: Method) -> Text { "gave_up {method.name}\n" }
 
 // Adds a fresh term to the inquiry, and says which guesses it refuted and which are now tested.
 pub fn record_term(edit inquiry: Inquiry, take term: Integer) -> Text {
