@@ -4,7 +4,7 @@ import tasks
 import server/listener { Connection }
 import ./inquiry { Inquiry }
 import ./method { Method }
-import ./relation { TooLarge }
+import ./race
 import ./reply
 import ./request
 
@@ -41,19 +41,24 @@ fn converse(edit connection: Connection) {
   connection.send(reply.conclusion(inquiry))
 }
 
-// Tries each method that has no standing guess.
+// Races the methods that have no standing guess, and sends each new guess as it comes.
 fn search(edit connection: Connection, edit inquiry: Inquiry) {
   connection.flush()
-  for method in Method.all {
-    if inquiry.standing.any(guess => guess.method == method) { continue }
-    found = method.fit(inquiry.terms, inquiry.first_index) catch TooLarge {} {
-      connection.send(reply.gave_up(method))
-      continue
+  entrants = Method.all.filter(method => not inquiry.standing.any(guess => guess.method == method))
+  terms = copy inquiry.terms
+  race.run(entrants, terms, inquiry.first_index, (method, finding) => {
+    match finding {
+      :found(formula) => {
+        guess = inquiry.propose(method, formula) else panic("a method's formula fits the terms")
+        connection.send(reply.guess(guess))
+      }
+      :gave_up => connection.send(reply.gave_up(method))
+      :nothing => {}
     }
 
-    formula = found else continue
-    guess = inquiry.propose(method, formula) else panic("a method's formula fits the terms")
-    connection.send(reply.guess(guess))
+    connection.flush()
+  }) catch race.Interrupted {} {
+    fail listener.EndReason.draining
   }
 }
 

@@ -1,5 +1,6 @@
 // These tests run the real main on a simulated network and clock.
 import big { Integer }
+import tasks
 import server/scenarios { checkpoint, close, send_sigterm, wait, write_bytes }
 
 fn with_server(scenario: fn()) {
@@ -131,5 +132,21 @@ test "a method says so when its formula is too large to find" with scenarios {
     numbers = [2, 3, 5, 7, 11, 13].map(base => Integer.from_int(base).pow(890))
     expect send("a", "sequence 0 {numbers.map(number => "{number} 0").join(" ")}\n")
       == ["gave_up recurrence", "done"]
+  })
+}
+
+// The method and formula of an answer. Its id is left out, since that depends on the race.
+fn answer_without_id(lines: [Text]) -> Text { answer_in(lines).words().list()[2..].join(" ") }
+
+test "calls that race at once each get their own answer, whichever method finishes first"
+    with scenarios {
+  with_server(() => {
+    answers = simulate(only: [], () => tasks.map_index(3, at => {
+      step = at + 2
+      terms = List.filled_by(8, n => "{step * n}").join(" ")
+      answer_without_id(send("call-{at}", "sequence {terms}\nterm 8 {step * 8}\n"))
+    }))
+
+    expect answers == List.filled_by(3, at => "tested polynomial a(n) = {at + 2}*n")
   })
 }
