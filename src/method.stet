@@ -2,10 +2,11 @@
 import big { Integer }
 import ./differences
 import ./formula { Formula }
+import ./ratio
 import ./recurrence
 
 // Of two formulas with the same size, the one whose method comes first here is the simpler.
-pub type Method = polynomial | recurrence
+pub type Method = polynomial | recurrence | term_ratio | rational_function
 
 // Returns the method's smallest formula for the terms. A formula has to be smaller than the number
 // of terms, since any terms at all can be fitted by one that isn't.
@@ -13,6 +14,8 @@ pub fn Method.fit(self, terms: [Integer], first_index: Size) -> Formula? {
   rule = try match self {
     :polynomial => differences.fit_polynomial(terms, first_index)
     :recurrence => recurrence.fit(terms, first_index)
+    :term_ratio => ratio.fit_term_ratio(terms, first_index)
+    :rational_function => ratio.fit_rational_function(terms, first_index)
   }
 
   Formula { first_index, strands: [rule] }

@@ -1,0 +1,70 @@
+// Fits ratios of polynomials in n, either to the terms or to the steps between them.
+import big { Integer }
+import ./formula { Rule }
+import ./polynomial { Polynomial }
+import ./relation { Column, Table }
+
+// Returns the smallest a(n) = P(n) / Q(n) that leaves a term to spare, unless that's a polynomial.
+pub fn fit_rational_function(terms: [Integer], first_index: Size) -> Rule? {
+  rules = find_ratios(terms, first_index, 0, none)
+    .map(ratio => Rule { constant: ratio.numerator, divisor: ratio.denominator })
+  best = try smallest_fitting(rules, terms, first_index)
+  if best.divisor.size > 1 { best } else { none }
+}
+
+// Returns the smallest a(n) = a(n-1) * P(n) / Q(n) that leaves a term to spare, unless P / Q is a
+// constant, which makes it a recurrence.
+pub fn fit_term_ratio(terms: [Integer], first_index: Size) -> Rule? {
+  // No ratio leads away from 0. So zeros at the start have to be seeds, and any after the first
+  // zero at the end would fit every ratio, and mustn't count as terms to spare.
+  start = try terms.find_where(term => not term.is_zero())
+  end = if terms[start..].find_where(term => term.is_zero()) is some(at) {
+    start + at + 1
+  } else {
+    terms.size
+  }
+
+  seeds = terms[..start + 1]
+  rules = find_ratios(terms[..end], first_index, seeds.size, 1)
+    .map(ratio => Rule { seeds, weights: [ratio.numerator], divisor: ratio.denominator })
+  best = try smallest_fitting(rules, terms, first_index)
+  if best.divisor.size > 1 or best.weights[0].size > 1 { best } else { none }
+}
+
+data Ratio { numerator: Polynomial, denominator: Polynomial }
+
+// Solves Q(n) * a(n) = P(n) * a(n - back) for each way of sharing the coefficients between P and Q.
+// If `back` is none, the right side is just P(n).
+fn find_ratios(terms: [Integer], first_index: Size, first_row: Size, back: Size?) -> List<Ratio> {
+  row_count = terms.size - first_row
+  var ratios = List<Ratio>(), max_numerator_size = row_count
+  for denominator_size in 1..row_count {
+    // With no more columns than rows, a relation isn't a matter of course.
+    numerator_size = min(max_numerator_size, row_count - denominator_size)
+    columns = List.filled_by(denominator_size, power => Column { power, back: 0 })
+      + List.filled_by(numerator_size, power => Column { power, back })
+    coefficients = Table { terms, first_index, first_row, columns }.first_relation() else continue
+
+    // P is 0 here, which only fits where Q is 0 too, or a term is.
+    if coefficients.size <= denominator_size { break }
+
+    // Make Q's leading coefficient positive, and move P to the other side.
+    sign = coefficients[denominator_size - 1].sign()
+    ratio = Ratio {
+      denominator: coefficients[..denominator_size].map(each => each.mul_int(sign)),
+      numerator: coefficients[denominator_size..].map(each => each.mul_int(-sign)),
+    }
+
+    // With a larger Q, only a smaller P can give more than a multiple of this ratio.
+    max_numerator_size = ratio.numerator.size - 1
+    ratios.push(ratio)
+    if max_numerator_size == 0 { break }
+  }
+
+  ratios
+}
+
+// A ratio can solve its equations and still not fit, by being 0 / 0 at some term.
+fn smallest_fitting(rules: [Rule], terms: [Integer], first_index: Size) -> Rule? {
+  rules.filter(rule => rule.fits(terms, first_index)).min_by(rule => rule.size())
+}
