@@ -150,3 +150,23 @@ test "calls that race at once each get their own answer, whichever method finish
     expect answers == List.filled_by(3, at => "tested polynomial a(n) = {at + 2}*n")
   })
 }
+
+test "an interleaving isn't tested until each strand has predicted a term" with scenarios {
+  with_server(() => {
+    formula = "interleaving a(2*n) = 9; a(2*n+1) = n"
+    expect send("a", "sequence 9 0 9 1 9 2\n") == ["guess 1 {formula}", "need 6"]
+    expect send("a", "term 6 9\n") == ["need 7"]
+    expect answer_in(send("a", "term 7 3\n")) == "answer 1 tested {formula}"
+  })
+}
+
+test "a call asks for at most 50 terms, and then says that its answer is untested" with scenarios {
+  with_server(() => {
+    cycle = [4, 9, 1]
+    responses = List.filled_by(50, at => "term {at + 6} {cycle[at % 3]}\n").join("")
+    lines = send("a", "sequence tests=20 4 9 1 4 9 1\n{responses}")
+    expect lines.count(line => line.starts_with("need")) == 50
+    expect answer_without_id(lines)
+      == "untested interleaving a(3*n) = 4; a(3*n+1) = 9; a(3*n+2) = 1"
+  })
+}

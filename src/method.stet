@@ -2,11 +2,12 @@
 import big { Integer }
 import ./differences
 import ./formula { Formula }
+import ./interleaving
 import ./ratio
 import ./recurrence
 
 // Of two formulas with the same size, the one whose method comes first here is the simpler.
-pub type Method = polynomial | recurrence | term_ratio | rational_function
+pub type Method = polynomial | recurrence | term_ratio | rational_function | interleaving
 
 // Returns the method's smallest formula for the terms. A formula has to be smaller than the number
 // of terms, since any terms at all can be fitted by one that isn't.
@@ -16,6 +17,7 @@ pub fn Method.fit(self, terms: [Integer], first_index: Size) -> Formula? {
     :recurrence => recurrence.fit(terms, first_index)
     :term_ratio => ratio.fit_term_ratio(terms, first_index)
     :rational_function => ratio.fit_rational_function(terms, first_index)
+    :interleaving => return interleaving.fit(terms, first_index)
   }
 
   Formula { first_index, strands: [rule] }

@@ -1,3 +1,4 @@
+import ./formula { Rule }
 import ./helpers { closed_form, integers, plain }
 import ./notation
 import ./polynomial
@@ -125,4 +126,46 @@ test "any term ratio is recovered from enough terms" (weight: Smalls, divisor: S
     else Method.recurrence.fit(given, 0)
     else panic("nothing was found")
   expect guess.fits(terms) and guess.size() <= rule.size()
+}
+
+test "an interleaving has the smallest rule for each strand" {
+  expect found(:interleaving, [1, 1, 4, 2, 9, 4, 16, 8])
+    == "a(2*n) = n^2 + 2*n + 1; a(1) = 1, a(2*n+1) = 2*a(2*n-1)"
+  expect found(:interleaving, [1, 0, 2, 0, 6, 0, 24, 0], 1)
+    == "a(2*n) = 0; a(1) = 1, a(2*n+1) = (n + 1)*a(2*n-1)"
+  expect found(:interleaving, [4, 2, 1, 4, 2, 1], 5) == "a(3*n) = 2; a(3*n+1) = 1; a(3*n+2) = 4"
+}
+
+test "every strand needs a term to spare" {
+  expect found(:interleaving, [0, 5, 0, 7, 0]) == "nothing"
+}
+
+test "any interleaving of polynomials is recovered" (
+  first: Smalls,
+  second: Smalls,
+  third: Smalls?,
+  first_index: Index,
+) {
+  var strands: List<Rule> = [closed_form(first, [1]), closed_form(second, [1])]
+  if third is some(coefficients) { strands.push(closed_form(coefficients, [1])) }
+  hidden = Formula { first_index, strands }
+  terms = terms_of(hidden, 60)
+  guess =
+    Method.interleaving.fit(terms[..10 * strands.size], first_index) else panic("nothing was found")
+  expect guess.fits(terms) and guess.size() <= hidden.size()
+}
+
+// With so few values, zeros, repeats and coincidences are common.
+type Tiny = Int where -2 <= it <= 2
+type Tinies = List<Tiny> where 1 <= it.size <= 14
+
+test "whatever a method returns fits the terms, with one to spare" (
+  values: Tinies,
+  first_index: Index,
+) {
+  terms = integers(values)
+  for method in Method.all {
+    guess = method.fit(terms, first_index) else continue
+    expect guess.first_index == first_index and guess.fits(terms) and guess.size() < terms.size
+  }
 }
