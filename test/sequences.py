@@ -1,0 +1,59 @@
+#!/usr/bin/env python3
+"""Asks the built server about known sequences and random ones, and audits every line."""
+import random
+from concurrent.futures import ThreadPoolExecutor
+from math import comb, factorial
+
+from harness import audited_call, server
+
+
+def fibonacci(n):
+    return sum(comb(n - 1 - k, k) for k in range(n))
+
+
+KNOWN = [
+    ("polynomial", lambda n: 0),
+    ("polynomial", lambda n: sum(k**5 for k in range(n + 1))),
+    ("polynomial", lambda n: comb(n, 4) + comb(n, 2) + 1),
+    ("recurrence", fibonacci),
+    ("recurrence", lambda n: fibonacci(n) ** 2),
+    ("recurrence", lambda n: 2**n - 1),
+    ("recurrence", lambda n: n * (-3) ** n),
+    ("term_ratio", factorial),
+    ("term_ratio", lambda n: comb(2 * n, n) // (n + 1)),
+    ("term_ratio", lambda n: (-1) ** n * factorial(3 * n) // factorial(n) ** 3),
+    ("rational_function", lambda n: factorial(60) * n // (n + 3)),
+    ("interleaving", lambda n: 3 * n + 1 if n % 2 else n // 2),
+    ("interleaving", lambda n: comb(n, n // 2)),
+    ("interleaving", lambda n: [7, n, 2**n][n % 3]),
+]
+
+
+def check_known(case):
+    (method, term), first = case
+    answer, predictions = audited_call(term, 12, first)
+    assert answer == f"tested {method}", (method, first, answer)
+    assert len(predictions) == 10 and all(term(n) == value for n, value in predictions.items())
+
+
+def check_random(seed):
+    """Few values and short runs make for coincidences, and so for many retractions."""
+    rng = random.Random(seed)
+    first, count = rng.choice([0, 1, 5, 999_999]), rng.randint(1, 12)
+    if rng.random() < 0.5:
+        term = rng.choice(KNOWN)[1]
+        values = [term(n) for n in range(20)]
+        values[rng.randrange(20)] += rng.choice([-1, 1])
+    else:
+        choices = rng.choice([[0, 1], [0, 0, 0, 1], [-2, -1, 0, 1, 2], [1, 2, 4, 6, 12]])
+        values = rng.choices(choices, k=20)
+    terms = dict(enumerate(values[: rng.randint(count, 20)], first))
+    return audited_call(terms.get, count, first, rng.randint(1, 3))[0]
+
+
+with server(), ThreadPoolExecutor(8) as pool:
+    list(pool.map(check_known, [(case, first) for case in KNOWN for first in (0, 1, 7)]))
+    assert audited_call(lambda n: n**n, 12) == (None, {})
+
+    answers = set(pool.map(check_random, range(2000)))
+    assert {None, "tested recurrence", "untested interleaving"} <= answers, answers
