@@ -2,16 +2,13 @@
 import big { Integer }
 import ./formula { Formula, Rule }
 import ./method { Method }
+import ./relation { TooLarge }
 
 // Returns the smallest interleaving in which every strand has a term to spare. Of two with the same
 // size, it returns the one with fewer strands.
 pub fn fit(terms: [Integer], first_index: Size) -> Formula? {
-  var formulas = List<Formula>()
-  for stride in 2..=terms.size / 2 {
-    formulas.push(fit_strands(terms, first_index, stride) else continue)
-  }
-
-  formulas.min_by(formula => formula.size())
+  strides = List.filled_by(terms.size / 2, at => at + 1).filter(stride => stride >= 2)
+  smallest(strides, stride => fit_strands(terms, first_index, stride))
 }
 
 fn fit_strands(terms: [Integer], first_index: Size, stride: Size) -> Formula? {
@@ -28,9 +25,22 @@ fn fit_strands(terms: [Integer], first_index: Size, stride: Size) -> Formula? {
 
 // A strand needn't be an interleaving itself, since that's the same as having more strands.
 fn smallest_rule(terms: [Integer], first_index: Size) -> Rule? {
-  Method.all
-    .filter(method => method != :interleaving)
-    .filter_map(method => method.fit(terms, first_index))
-    .map(formula => formula.strands[0])
-    .min_by(rule => rule.size())
+  methods = Method.all.filter(method => method != :interleaving)
+  (try smallest(methods, method => method.fit(terms, first_index))).strands[0]
+}
+
+// Tries each choice. One whose formula is too large only matters if no other choice has a formula.
+fn smallest<T>(choices: [T], attempt: fn(T) -> Formula? fails TooLarge) -> Formula? {
+  var formulas = List<Formula>(), has_given_up = false
+  for choice in choices {
+    fitted = attempt(choice) catch _ {
+      has_given_up = true
+      continue
+    }
+
+    formulas.push(fitted else continue)
+  }
+
+  if formulas.is_empty() and has_given_up { fail TooLarge {} }
+  formulas.min_by(formula => formula.size())
 }

@@ -2,6 +2,7 @@ import ./formula { Rule }
 import ./helpers { closed_form, integers, plain }
 import ./notation
 import ./polynomial
+import ./relation { TooLarge }
 
 type Small = Int where -9 <= it <= 9
 type Smalls = List<Small> where 1 <= it.size <= 5
@@ -168,4 +169,13 @@ test "whatever a method returns fits the terms, with one to spare" (
     guess = method.fit(terms, first_index) else continue
     expect guess.first_index == first_index and guess.fits(terms) and guess.size() < terms.size
   }
+}
+
+test "a split whose formula is too large doesn't hide one that works" {
+  // With three strands, each has zeros between its terms, and so fits a huge recurrence.
+  var rule = helpers.recurrence([2, 3, 5, 7, 11], [1, 0, 0, 0, 1])
+  for edit seed in rule.seeds { seed = seed.pow(900) }
+  terms = terms_of(Formula { first_index: 0, strands: [closed_form([0], [1]), rule] }, 39)
+  expect Method.recurrence.fit(List.filled_by(13, m => terms[3 * m]), 0) fails TooLarge {}
+  expect Method.interleaving.fit(terms, 0)?.strands.size == 2
 }
