@@ -1,0 +1,53 @@
+#!/usr/bin/env python3
+"""Runs the largest sequences through the built server, while hundreds of calls wait for a term."""
+import random
+import socket
+from concurrent.futures import ThreadPoolExecutor
+from math import comb
+
+from harness import ADDRESS, audited_call, server
+
+FIRST = 1_000_000
+rng = random.Random(1)
+noise = [rng.randrange(10**999, 10**1000) for _ in range(100)]
+differences = [rng.randrange(10**900) for _ in range(99)]
+weights = [rng.randint(1, 9) for _ in range(49)]
+recurrent = [rng.randrange(10**900) for _ in weights]
+while len(recurrent) < 101:
+    recurrent.append(sum(weight * recurrent[-1 - back] for back, weight in enumerate(weights)))
+
+# Each has 100 terms of up to 1,000 digits, and the formulas are the largest that those can show.
+LARGEST = [
+    (None, lambda n: noise[n - FIRST]),
+    ("tested polynomial", lambda n: sum(d * comb(n - FIRST, j) for j, d in enumerate(differences))),
+    ("tested recurrence", lambda n: recurrent[n - FIRST]),
+    ("tested interleaving", lambda n: noise[n % 50]),
+]
+
+
+def call_waiting_for_a_term():
+    call = socket.create_connection(ADDRESS, timeout=60)
+    call.sendall(b"sequence from=1 2 5 10 17\n")
+    lines = call.makefile()
+    assert lines.readline().startswith("guess") and lines.readline() == "need 5\n"
+    return call, lines
+
+
+with server(), ThreadPoolExecutor(len(LARGEST)) as pool:
+    waiting = [call_waiting_for_a_term() for _ in range(500)]
+
+    searches = [pool.submit(audited_call, term, 100, FIRST) for _, term in LARGEST]
+    assert audited_call(lambda n: n * n, 12)[0] == "tested polynomial"
+    assert [search.result()[0] for search in searches] == [answer for answer, _ in LARGEST]
+
+    # Closing the sending side is a stop, and a term that it cuts short is never used.
+    call, lines = waiting.pop()
+    call.sendall(b"term 5 2")
+    call.shutdown(socket.SHUT_WR)
+    assert lines.readline() == "answer 1 untested polynomial a(n) = n^2 + 1\n"
+
+    for call, lines in reversed(waiting):
+        call.sendall(b"term 5 26\n")
+        assert lines.readline() == "tested 1\n"
+        lines.close()
+        call.close()
