@@ -20,3 +20,18 @@
 5. Waiting for one sequence's next term never delays another sequence, and I may take as long as I
    need.
 6. The formula that I read is the formula that was checked.
+
+## Other rules that a user would notice
+
+- Guesses arrive, and get their ids, in the order that the methods finish, which can vary between
+  runs. The answer's formula doesn't vary.
+- Two methods may each guess the same sequence, in different forms.
+- The server only asks for a term once every method in the race has finished.
+- Terms that are sent before they're needed are read in order, as each is asked for.
+- A malformed line, or a term with an index that wasn't asked for, ends the call with an error.
+- The opening line, and the rest of any line that has begun, may not stall for more than 60 seconds.
+- A shutdown doesn't wait for a term. The call ends with an error, and can be opened again later with
+  all its terms.
+- Only a recurrence allows for irregular first terms, apart from zeros before a term ratio. For the
+  other methods, leave those terms out and use `from`.
+- An interleaving skips a split whose formula is too large, and only gives up if no other split works.

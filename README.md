@@ -1,3 +1,114 @@
 # Guess the Sequence
 
-A TCP server that looks for a formula behind an integer sequence. SPEC.md describes it.
+A TCP server that races exact methods to explain an integer sequence, and calls back for fresh terms
+to test the survivors.
+
+## Running it
+
+    stet build
+    tmp/main --listen 127.0.0.1:9000
+
+Then, in another terminal, `python3 client/notebook.py` makes this call about the regions in Moser's
+circle problem. The notebook sends the lines marked `>`.
+
+    > sequence from=1 tests=1 1 2 4 8 16
+      guess 1 recurrence a(1) = 1, a(n) = 2*a(n-1)
+      need 6
+    > term 6 31
+      retract 1 6 32
+      guess 2 polynomial a(n) = (n^4 - 6*n^3 + 23*n^2 - 18*n + 24)/24
+      need 7
+    > term 7 57
+      tested 2
+      answer 2 tested polynomial a(n) = (n^4 - 6*n^3 + 23*n^2 - 18*n + 24)/24
+      predict 8 99
+      ...
+      predict 17 2517
+      done
+
+In a notebook that has client/ on its path, pass `investigate` the function that computes a term:
+
+    from math import comb
+    from notebook import investigate
+
+    for line in investigate(lambda n: comb(2 * n, n) // (n + 1), 12):
+        print(line)
+
+The server saves nothing, and has no sign-in or encryption, so listen on an address that you trust.
+
+## The protocol
+
+Each connection is a call about one sequence, in lines of text. Spaces or commas separate words.
+
+| The notebook sends | Meaning |
+|-|-|
+| `sequence [from=N] [tests=K] TERM ...` | Opens the call. The first term is a(N), and a formula has to predict K fresh terms. By default N is 0 and K is 1. |
+| `term N VALUE` | Answers `need N`. There's no time limit. |
+| `stop` | Answers `need N` by asking for the best guess so far. So does closing the sending side. |
+
+| The server sends | Meaning |
+|-|-|
+| `guess ID METHOD FORMULA` | A formula that reproduces every term so far. |
+| `need N` | Please compute a(N). |
+| `retract ID N VALUE` | The guess predicted VALUE for a(N), which was wrong. |
+| `tested ID` | The guess has predicted enough fresh terms. A later term can still refute it. |
+| `gave_up METHOD` | The method's formula would have coefficients of more than 2,000 digits. |
+| `answer ID STATUS METHOD FORMULA` | The simplest survivor, which is `tested` or `untested`. It's left out if no guess stands. |
+| `predict N VALUE` | One of the answer's next ten terms. |
+| `done` | The call is over. |
+| `error REASON` | The call is over, with no answer. |
+
+A predicted VALUE is `none` where the formula gives no integer, and the predictions end there.
+
+After each fresh term, the methods that have no standing guess race again. The server asks for terms
+until the simplest survivor is tested, no guess stands, or it has asked for 50.
+
+A call opens with up to 100 terms, each term has up to 1,000 digits, `from` is 0 to 1,000,000, and
+`tests` is 1 to 20.
+
+## The methods
+
+| Method | Example | Size |
+|-|-|-|
+| `polynomial` | `a(n) = (n^2 + n)/2` | 3 |
+| `recurrence` | `a(0) = 0, a(1) = 1, a(n) = a(n-1) + a(n-2)` | 4 |
+| `term_ratio` | `a(0) = 1, a(n) = (4*n - 2)*a(n-1)/(n + 1)` | 4 |
+| `rational_function` | `a(n) = 60*n/(n + 1)` | 3 |
+| `interleaving` | `a(2*n) = n; a(1) = 1, a(2*n+1) = 2*a(2*n-1)` | 4 |
+
+A formula's size is how many numbers were fitted: its starting terms and its coefficients, including
+zeros, less one for each equation's scale. The simplest formula is the smallest, and a tie goes to the
+method that's higher in the table. A method only guesses a formula that's smaller than the number of
+terms, since anything can be fitted without a term to spare.
+
+Each strand of an interleaving is explained by one of the other methods. It needs its own term to
+spare, and has to predict its own K fresh terms.
+
+## What's proved, and what's only tested
+
+Proved, in src/formula.stet and src/inquiry.stet:
+
+- Every standing guess reproduces all the supplied terms in exact arithmetic, with no rounding and no
+  0/0. The methods themselves aren't proved: each formula is checked on every call before it may
+  stand, and the check is proved to accept just the formulas that reproduce the terms.
+- A standing guess only counts as tested if it predicted a term that arrived after the guess was made.
+- A fresh term removes just the guesses that didn't predict it.
+- No standing guess is smaller than the one that's chosen as the answer. Counting sizes and breaking
+  ties are only tested.
+- Predictions follow from the formula, and only stop early where it gives no integer.
+
+Only tested:
+
+- That each method finds its smallest formula, and that a guess becomes tested after K terms a strand.
+- That the lines on the wire say what was proved. test/sequences.py reads the printed formulas with
+  Python's fractions, and audits every line of 2,000 calls.
+- That waiting for a term delays no other call. test/load.py keeps 500 calls waiting while it runs the
+  largest sequences.
+
+A search takes a few milliseconds for a dozen terms, and a second or two at the limits. Searches share
+the processors, so dozens of the largest at once can hold up a small one for a few seconds.
+
+## The code
+
+src/call.stet runs a call, with request.stet and reply.stet for its lines. race.stet runs the methods
+that method.stet lists, and relation.stet is the linear algebra behind the recurrences and ratios.
