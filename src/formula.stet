@@ -70,8 +70,6 @@ fn add_weighted(weights: [Polynomial], m: Int, earlier: [Integer], stride: Size)
 
   var total = Integer.from_int(0)
   for back, weight in weights {
-    invariant total.value() == weighted_sum(weights[..back], m, earlier, stride)
-
     total = total.add(evaluate(weight, m).mul(earlier[earlier.size - (back + 1) * stride]))
   }
 

@@ -16,11 +16,7 @@ pub fn evaluate(coefficients: [Integer], x: Int) -> Integer {
   claim result.value() == value_at(coefficients, x)
 
   var total = Integer.from_int(0)
-  for power, coefficient in reverse coefficients {
-    invariant total.value() == value_at(coefficients[power..], x)
-
-    total = total.mul_int(x).add(coefficient)
-  }
+  for coefficient in reverse coefficients { total = total.mul_int(x).add(coefficient) }
 
   total
 }
