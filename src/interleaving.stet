@@ -8,6 +8,8 @@ import ./relation { TooLarge }
 // size, it returns the one with fewer strands.
 pub fn fit(terms: [Integer], first_index: Size) -> Formula? {
   strides = List.filled_by(terms.size / 2, at => at + 1).filter(stride => stride >= 2)
+
+  // allow(may-not-terminate): `smallest_rule` only tries the other methods, which don't recurse.
   smallest(strides, stride => fit_strands(terms, first_index, stride))
 }
 
