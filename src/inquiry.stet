@@ -86,7 +86,28 @@ pub fn Inquiry.simplest(self) -> Guess? {
     @standing.has(best) and every guess in @standing { best.formula.size() <= guess.formula.size() }
   }
 
+  claim if result is some(best) {
+    every guess in @standing {
+      if guess.formula.size() == best.formula.size() { Int(best.method) <= Int(guess.method) }
+    }
+  }
+
   @standing.min_by(guess => (guess.formula.size(), Int(guess.method)))
+}
+
+// Whether each of this inquiry's guesses also stands in the other, under any id and in any place.
+spec fn Inquiry.is_within(self, other: Inquiry) -> Bool {
+  every guess in @standing {
+    any twin in other.standing {
+      twin.method == guess.method and twin.formula == guess.formula
+    }
+  }
+}
+
+// The order in which the methods finish doesn't change whose guess is the answer.
+pub proof fn answer_ignores_the_race(one: Inquiry, other: Inquiry) {
+  require one.is_within(other), other.is_within(one)
+  claim one.simplest()?.method == other.simplest()?.method
 }
 
 // Whether there's a guess that would be the answer, but that hasn't been tested.

@@ -28,6 +28,18 @@ test "a fresh term refutes one guess and tests another" {
   expect inquiry.predictions(larger, 3) == integers([11, 16, 22])
 }
 
+test "a tie goes to the method that's higher in the table, whichever guessed first" {
+  ranking: List<Method> = [:polynomial, :recurrence, :term_ratio, :rational_function, :interleaving]
+  higher = each(0..4)
+  lower = each(higher + 1..5)
+  var inquiry = Inquiry(0, 1, integers([1, 2, 4]))
+  for rank in each([higher, lower], [lower, higher]) {
+    expect inquiry.propose(ranking[rank], doubling()) is not none
+  }
+
+  expect inquiry.simplest()?.method == ranking[higher]
+}
+
 test "a term that came before a guess doesn't test it" {
   var inquiry = Inquiry(0, 1, integers([1, 2, 4]))
   _ = inquiry.supply(8)

@@ -151,6 +151,14 @@ test "calls that race at once each get their own answer, whichever method finish
   })
 }
 
+test "a tie has the same answer, whichever method finishes first" with scenarios {
+  with_server(() => {
+    lines = simulate(only: [], () => send("a", "sequence 2 -2 2 -2 2 -2 2 -2\nstop\n"))
+    expect lines.any(line => line.ends_with("interleaving a(2*n) = 2; a(2*n+1) = -2"))
+    expect answer_without_id(lines) == "untested recurrence a(0) = 2, a(n) = -a(n-1)"
+  })
+}
+
 test "an interleaving isn't tested until each strand has predicted a term" with scenarios {
   with_server(() => {
     formula = "interleaving a(2*n) = 9; a(2*n+1) = n"
