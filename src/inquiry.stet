@@ -3,6 +3,8 @@ import big { Integer }
 import ./formula { Formula }
 import ./method { Method }
 
+part proofs/inquiry
+
 pub type Guess {
   pub readonly id: Int,
   pub readonly method: Method,
@@ -23,6 +25,8 @@ pub type Inquiry {
   claim every guess in @standing {
     guess.formula.first_index == @first_index and guess.formula.reproduces(@terms)
   }
+
+  claim every guess in @standing { guess.fitted_count <= @terms.size }
 
 pub fn Inquiry.new(first_index: Size, required_tests: Size, take terms: List<Integer>) -> Inquiry {
   require required_tests >= 1
@@ -68,8 +72,26 @@ pub fn Inquiry.add_term(edit self, take term: Integer) -> List<Guess> {
   refuted
 }
 
+// How many of one strand's terms arrived after the guess was made, and were as it predicted.
+spec fn Inquiry.passed_tests(self, guess: Guess, strand: Int) -> Int {
+  range_list(guess.fitted_count, @terms.size).count(at => {
+    (@first_index + at) % guess.formula.strands.size == strand
+      and 0 <= at < @terms.size
+      and guess.formula.gives(@terms[..at], @terms[at].value())
+  })
+}
+
+// What it means for a guess to be tested.
+pub spec fn Inquiry.has_passed(self, guess: Guess) -> Bool {
+  every strand in 0..guess.formula.strands.size { @passed_tests(guess, strand) >= @required_tests }
+}
+
 // A fresh term only tests its own strand, so an interleaving needs more of them.
 pub fn Inquiry.is_tested(self, guess: Guess) -> Bool {
+  claim if @standing.has(guess) { result == @has_passed(guess) } by {
+    strands_share_terms(self, guess)
+  }
+
   // A guess that's called tested has predicted a term that came after it was made.
   claim if result and @standing.has(guess) {
     guess.fitted_count < @terms.size
@@ -111,7 +133,11 @@ pub proof fn answer_ignores_the_race(one: Inquiry, other: Inquiry) {
 }
 
 // Whether there's a guess that would be the answer, but that hasn't been tested.
-pub fn Inquiry.needs_term(self) -> Bool { @simplest() is some(best) and not @is_tested(best) }
+pub fn Inquiry.needs_term(self) -> Bool {
+  claim result == (@simplest() is some(best) and not @has_passed(best))
+
+  @simplest() is some(best) and not @is_tested(best)
+}
 
 // Returns the next `count` terms by the guess, or those before the first that isn't an integer.
 pub fn Inquiry.predictions(self, guess: Guess, count: Size) -> List<Integer> {
