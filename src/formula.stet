@@ -49,8 +49,10 @@ pub spec fn Formula.reproduces(self, terms: [Integer]) -> Bool {
 // Returns the term that follows `earlier`, or none if the formula gives no integer there.
 pub fn Formula.next(self, earlier: [Integer]) -> Integer? {
   claim if result is some(term) { @gives(earlier, term.value()) }
-  claim every term: Int {
-    if @gives(earlier, term) { result is some(found) and found.value() == term }
+
+  // This ranges over Integers, since `every term: Int` would only cover terms of 64 bits.
+  claim every term: Integer {
+    if @gives(earlier, term.value()) { result is some(found) and found.value() == term.value() }
   }
 
   stride = @strands.size
@@ -81,9 +83,9 @@ fn divide_exactly(total: Integer, divisor: Integer) -> Integer? {
     divisor.value() != 0 and divisor.value() * quotient.value() == total.value()
   }
 
-  claim every quotient: Int {
-    if divisor.value() != 0 and divisor.value() * quotient == total.value() {
-      result is some(found) and found.value() == quotient
+  claim every quotient: Integer {
+    if divisor.value() != 0 and divisor.value() * quotient.value() == total.value() {
+      result is some(found) and found.value() == quotient.value()
     }
   }
 
@@ -95,10 +97,6 @@ pub fn Formula.predicts(self, earlier: [Integer], term: Integer) -> Bool {
   claim result == @gives(earlier, term.value())
 
   predicted = @next(earlier)
-  prove if @gives(earlier, term.value()) {
-    predicted is some(found) and found.value() == term.value()
-  }
-
   predicted is some(found) and found.sub(term).is_zero()
 }
 

@@ -145,7 +145,9 @@ pub fn Inquiry.predictions(self, guess: Guess, count: Size) -> List<Integer> {
     guess.formula.gives(@terms + result[..at], result[at].value())
   }
 
-  claim result.size == count or every term: Int { not guess.formula.gives(@terms + result, term) }
+  claim result.size <= count
+  claim result.size == count
+    or every term: Integer { not guess.formula.gives(@terms + result, term.value()) }
 
   var terms = copy @terms
   for _ in 0..count { terms.push(guess.formula.next(terms) else break) }
