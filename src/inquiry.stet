@@ -26,7 +26,12 @@ pub type Inquiry {
     guess.formula.first_index == @first_index and guess.formula.reproduces(@terms)
   }
 
-  claim every guess in @standing { guess.fitted_count <= @terms.size }
+  claim every guess in @standing { guess.fitted_count <= @terms.size and guess.id <= @last_id }
+
+  // A line names a guess by its id, so no two share one.
+  claim every later in 0..@standing.size {
+    every earlier in 0..later { @standing[earlier].id < @standing[later].id }
+  }
 
 pub fn Inquiry.new(first_index: Size, required_tests: Size, take terms: List<Integer>) -> Inquiry {
   require required_tests >= 1
