@@ -18,11 +18,56 @@ pub const options: listener.Options = listener.Options {
   limits: tasks.Limits { cpu: :per_slice(30s), memory: 64 << 20 },
 }
 
-pub fn handle(edit connection: Connection) {
+// Calls could only share state through a port, and these hold none of theirs.
+pub fn handle(edit connection: Connection) uses Clock, network.io, tasks {
   converse(edit connection) catch request.BadLine(e) { connection.send("error {e.reason}\n") }
 }
 
+// Whether each term that has arrived was recorded, and its retractions and tests were sent.
+spec fn has_caught_up() -> Bool {
+  after request.parse_response returned :term(term) { reply.record_term(term: term) called }
+    and after reply.record_term returned lines { Connection.send(bytes: lines) called }
+}
+
+spec fn is_reply(bytes: [u8]) -> Bool {
+  (last reply.guess returned line and line == bytes)
+    or (last reply.gave_up returned line and line == bytes)
+    or (last reply.need returned line and line == bytes)
+    or (last reply.record_term returned lines and lines == bytes)
+    or (last reply.conclusion returned lines and lines == bytes)
+}
+
 fn converse(edit connection: Connection) {
+  // The inquiry's terms are the notebook's, with each recorded once and none left out.
+  claim before Inquiry.new(first_index, required_tests, terms) {
+    last request.parse_opening returned opening
+      and opening.first_index == first_index
+      and opening.required_tests == required_tests
+      and opening.terms == terms
+  }
+
+  claim before reply.record_term(_, term) {
+    last request.parse_response returned :term(term)
+      and after reply.record_term returned _ { request.parse_response called }
+  }
+
+  claim before reply.need(_) { has_caught_up() }
+  claim before reply.conclusion(_) { has_caught_up() }
+  claim never uses Inquiry.add_term except [reply.record_term]
+
+  // Only reply's lines are sent, and a guess is only announced once it stands.
+  claim before Connection.send(_, bytes) { is_reply(bytes) }
+  claim never uses network.io except [Connection.send, Connection.flush, Connection.read_line]
+  claim before reply.guess(made) { last Inquiry.propose returned some(made) }
+  claim if succeeds {
+    any reply.conclusion returned lines { Connection.send(bytes: lines) called }
+  }
+
+  // The wait for a term has no time limit.
+  claim before Connection.read_line(reading, _) {
+    if reply.need called { reading.idle_timeout == forever }
+  }
+
   connection.mark_idle()
   opening = request.parse_opening(connection.read_line(request.max_line_size))
   var inquiry = Inquiry(opening.first_index, opening.required_tests, opening.terms)
@@ -32,6 +77,8 @@ fn converse(edit connection: Connection) {
 
   search(edit connection, edit inquiry)
   for _ in 0..max_asked_terms {
+    invariant has_caught_up()
+
     if not inquiry.needs_term() { break }
     :term(term) = ask(edit connection, inquiry.next_index()) else break
     connection.send(reply.record_term(edit inquiry, term))
@@ -47,6 +94,19 @@ fn search(edit connection: Connection, edit inquiry: Inquiry) {
   entrants = Method.all.filter(method => not inquiry.standing.any(guess => guess.method == method))
   terms = copy inquiry.terms
   race.run(entrants, terms, inquiry.first_index, (method, finding) => {
+    // A guess that stands is sent at once, and doesn't wait in the buffer for the slower methods.
+    claim if succeeds {
+      after Inquiry.propose returned some(made) { reply.guess(made) called }
+    }
+
+    claim if succeeds {
+      after reply.guess returned line { Connection.send(bytes: line) called }
+    }
+
+    claim if succeeds {
+      after Connection.send returned _ { Connection.flush called }
+    }
+
     match finding {
       :found(formula) => {
         guess = inquiry.propose(method, formula) else panic("a method's formula fits the terms")
@@ -63,7 +123,7 @@ fn search(edit connection: Connection, edit inquiry: Inquiry) {
 }
 
 fn ask(edit connection: Connection, index: Int) -> request.Response {
-  connection.send("need {index}\n")
+  connection.send(reply.need(index))
   connection.mark_idle()
 
   // A notebook that has closed its sending side may still be reading.

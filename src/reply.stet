@@ -12,6 +12,8 @@ pub fn guess(made: Guess) -> Text {
   "guess {made.id} {describe(made)}\n"
 }
 
+pub fn need(index: Int) -> Text { "need {index}\n" }
+
 pub fn gave_up(method: Method) -> Text { "gave_up {method.name}\n" }
 
 // A line for each standing guess that doesn't predict the term.
