@@ -34,4 +34,9 @@
   all its terms.
 - Only a recurrence allows for irregular first terms, apart from zeros before a term ratio. For the
   other methods, leave those terms out and use `from`.
+- Of a method's formulas with the same size, the simplest has the fewest strands, or the denominator of
+  lowest degree. Each strand's formula is chosen as an answer would be.
+- A constant ratio is left to the recurrence, even after zeros, each of which adds 2 to its size. So
+  `0 0 1 2 4 8` has no guess until it has a seventh term.
+- A term ratio that reaches 0 needs its term to spare by then, as later zeros would fit any ratio.
 - An interleaving skips a split whose formula is too large, and only gives up if no other split works.

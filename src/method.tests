@@ -1,6 +1,7 @@
 import ./formula { Rule }
 import ./helpers { closed_form, integers, plain }
 import ./notation
+import ./plain_search { Shape }
 import ./polynomial
 import ./relation { TooLarge }
 
@@ -95,6 +96,12 @@ test "a term ratio can start or end with zeros" {
   expect found(:term_ratio, [3, 7, 1, 9, 0, 0, 0, 0, 0, 0, 0, 0]) == "nothing"
 }
 
+test "a constant ratio after zeros needs as many terms as a recurrence" {
+  expect found(each(Method.all), [0, 0, 1, 2, 4, 8]) == "nothing"
+  expect found(:recurrence, [0, 0, 1, 2, 4, 8, 16])
+    == "a(0) = 0, a(1) = 0, a(2) = 1, a(n) = 2*a(n-1)"
+}
+
 test "rational functions are found" {
   expect found(:rational_function, [60, 30, 20, 15], 1) == "a(n) = 60/n"
   expect found(:rational_function, [0, 30, 40, 45, 48]) == "a(n) = 60*n/(n + 1)"
@@ -135,6 +142,11 @@ test "an interleaving has the smallest rule for each strand" {
   expect found(:interleaving, [1, 0, 2, 0, 6, 0, 24, 0], 1)
     == "a(2*n) = 0; a(1) = 1, a(2*n+1) = (n + 1)*a(2*n-1)"
   expect found(:interleaving, [4, 2, 1, 4, 2, 1], 5) == "a(3*n) = 2; a(3*n+1) = 1; a(3*n+2) = 4"
+}
+
+test "of two interleavings with the same size, the one with fewer strands is found" {
+  expect found(:interleaving, [-1, 0, -1, 0, 0, 0, 0, 0, 0])
+    == "a(0) = -1, a(2) = -1, a(2*n) = 0; a(2*n+1) = 0"
 }
 
 test "every strand needs a term to spare" {
@@ -178,4 +190,40 @@ test "a split whose formula is too large doesn't hide one that works" {
   terms = terms_of(Formula { first_index: 0, strands: [closed_form([0], [1]), rule] }, 39)
   expect Method.recurrence.fit(List.filled_by(13, m => terms[3 * m]), 0) fails TooLarge {}
   expect Method.interleaving.fit(terms, 0)?.strands.size == 2
+}
+
+fn shape_of(rule: Rule) -> Shape {
+  Shape {
+    seeds: rule.seeds.size,
+    divisor: rule.divisor.size,
+    constant: rule.constant.size,
+    weights: rule.weights.map(weight => weight.size),
+  }
+}
+
+// Returns the methods whose formula, or lack of one, isn't what a plain search finds.
+fn disagreements(terms: [Integer], first_index: Size) -> List<Method> {
+  Method.all.filter(method => {
+    expected = plain_search.smallest(method, terms, first_index)
+    guess = method.fit(terms, first_index) else return expected is not none
+    shapes = guess.strands.map(rule => shape_of(rule))
+    expected != shapes or guess.size() != plain_search.size_of(shapes) or not guess.fits(terms)
+  })
+}
+
+test "the methods agree with a plain search on up to seven terms of -1, 0 and 1" {
+  set_time_limit(120s)
+  for size in 1..=7 {
+    for code in 0..3.pow(size) {
+      values = List.filled_by(size, at => code / 3.pow(at) % 3 - 1)
+      expect (values, disagreements(integers(values), code % 2)) == (values, [])
+    }
+  }
+}
+
+test "the methods agree with a plain search on any sequence of small terms" (
+  values: Tinies,
+  first_index: Index,
+) {
+  expect disagreements(integers(values), first_index) == []
 }
