@@ -107,6 +107,36 @@ test "rational functions are found" {
   expect found(:rational_function, [0, 30, 40, 45, 48]) == "a(n) = 60*n/(n + 1)"
 }
 
+// A rational function whose first `count` terms are integers. No divisor here has a root above 10,
+// so it starts later if that's the way to avoid one.
+fn hidden_rational(numerator: Smalls, divisor: Smalls, first_index: Index, count: Int) -> Formula {
+  var rule = closed_form(numerator, if divisor.all(each => each == 0) { [1] } else { divisor })
+  has_pole = List
+    .filled_by(count, at => polynomial.evaluate(rule.divisor, first_index + at))
+    .any(value => value.is_zero())
+  start = if has_pole { 11 } else { first_index }
+  for n in start..start + count {
+    value = polynomial.evaluate(rule.divisor, n)
+    for edit coefficient in rule.constant { coefficient = coefficient.mul(value) }
+  }
+
+  plain(rule, start)
+}
+
+test "any rational function is recovered from enough terms" (
+  numerator: Smalls,
+  divisor: Smalls,
+  first_index: Index,
+) {
+  hidden = hidden_rational(numerator, divisor, first_index, 24)
+  terms = terms_of(hidden, 24)
+  given = terms[..2 * hidden.size()]
+  guess = Method.rational_function.fit(given, hidden.first_index)
+    else Method.polynomial.fit(given, hidden.first_index)
+    else panic("nothing was found")
+  expect guess.fits(terms) and guess.size() <= hidden.size()
+}
+
 test "a ratio doesn't repeat another method's formula" {
   expect found(:term_ratio, [1, 2, 4, 8, 16, 32]) == "nothing"
   expect found(:rational_function, [1, 4, 9, 16, 25, 36]) == "nothing"
@@ -118,14 +148,20 @@ test "a ratio can't excuse a mistyped term by being 0 / 0 there" {
   expect found(each(Method.term_ratio, :rational_function), mistyped) == "nothing"
 }
 
-test "any term ratio is recovered from enough terms" (weight: Smalls, divisor: Smalls) {
+// A term ratio whose first 20 terms are integers.
+fn hidden_term_ratio(weight: Smalls, divisor: Smalls, first_index: Index) -> Rule {
   // This divisor is positive, and the seed is a multiple of all that it will divide by.
   positive = divisor.map(coefficient => coefficient.abs() + 1)
   var rule = helpers.term_ratio([1], weight, positive)
-  for n in 1..20 {
+  for n in first_index + 1..first_index + 20 {
     rule.seeds[0] = rule.seeds[0].mul(polynomial.evaluate(rule.divisor, n))
   }
 
+  rule
+}
+
+test "any term ratio is recovered from enough terms" (weight: Smalls, divisor: Smalls) {
+  rule = hidden_term_ratio(weight, divisor, 0)
   terms = terms_of(plain(rule), 20)
   given = terms[..2 * rule.size()]
   if given.any(term => term.is_zero()) { return }
@@ -226,4 +262,32 @@ test "the methods agree with a plain search on any sequence of small terms" (
   first_index: Index,
 ) {
   expect disagreements(integers(values), first_index) == []
+}
+
+type Few = List<Small> where 1 <= it.size <= 3
+data Hidden { method: Method, first: Few, second: Few }
+type HiddenStrands = List<Hidden> where 1 <= it.size <= 3
+type TermCount = Int where 1 <= it <= 14
+
+fn Hidden.terms(self, first_index: Index, count: TermCount) -> List<Integer> {
+  formula = match @method {
+    :polynomial | :interleaving => plain(closed_form(@first, [1]), first_index)
+    :recurrence => plain(helpers.recurrence(@first, @second.first_items(@first.size)), first_index)
+    :term_ratio => plain(hidden_term_ratio(@first, @second, first_index), first_index)
+    :rational_function => hidden_rational(@first, @second, first_index, count)
+  }
+
+  terms_of(formula, count)
+}
+
+test "the methods agree with a plain search on hidden formulas, even with a term mistyped" (
+  hidden: HiddenStrands,
+  count: TermCount,
+  mistyped: TermCount?,
+  first_index: Index,
+) {
+  strands = hidden.map(each => each.terms(first_index, count))
+  var terms = List.filled_by(count, at => strands[at % strands.size][at / strands.size])
+  if mistyped is some(nth) and nth <= count { terms[nth - 1] = terms[nth - 1].add_int(1) }
+  expect disagreements(terms, first_index) == []
 }
