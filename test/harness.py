@@ -4,6 +4,7 @@ import os
 import re
 import subprocess
 import sys
+from collections import namedtuple
 from fractions import Fraction
 from pathlib import Path
 
@@ -13,6 +14,11 @@ sys.path.insert(0, str(Path(__file__).resolve().parent.parent / "client"))
 from notebook import investigate
 
 ADDRESS = ("127.0.0.1", int(os.environ["PORT"]))
+
+# In the order of README.md's table, which breaks ties.
+METHODS = ["polynomial", "recurrence", "term_ratio", "rational_function", "interleaving"]
+
+Guess = namedtuple("Guess", "text value method size tested_at")
 
 
 @contextlib.contextmanager
@@ -58,51 +64,86 @@ def read_formula(text):
     return value
 
 
+def degree(text):
+    return max((int(power or 1) for power in re.findall(r"n(?:\^(\d+))?", text)), default=0)
+
+
+def method_and_size(text):
+    """Works out from a printed formula alone which method it belongs to, and how many numbers it has."""
+    if "; " in text:
+        return "interleaving", sum(method_and_size(strand)[1] for strand in text.split("; "))
+
+    *seeds, equation = text.split(", ")
+    top, _, bottom = re.sub(r"a\(.*?\)", "a", equation.split(" = ")[1]).partition("/")
+    coefficients = degree(top) + 1 + degree(bottom)
+    if not seeds:
+        return "rational_function" if degree(bottom) else "polynomial", coefficients
+    if coefficients > 1:
+        return "term_ratio", len(seeds) + coefficients
+    return "recurrence", 2 * len(seeds)  # Each seed has a weight, which isn't printed if it's 0.
+
+
 def audited_call(term, count, first=0, tests=1):
     """Makes a call and checks each line. Returns the answer's status and method, and its predictions."""
     lines = list(investigate(term, count, first, tests, ADDRESS))
     known = {n: term(n) for n in range(first, first + count)}
     standing, tested, answer, predictions = {}, set(), None, {}
+    used_ids, has_stopped = set(), False
 
     def number(word):
         return None if word == "none" else int(word)
 
+    def simplest():
+        return min(standing, key=lambda id: (standing[id].size, METHODS.index(standing[id].method)))
+
+    def should_ask():
+        return not has_stopped and len(known) < count + 50 and simplest() not in tested
+
     for line in lines:
         kind, *words = line.split(" ")
         if kind in ("need", "answer") or line == "done" and not answer:
-            for text, value, _ in standing.values():
-                assert all(value(n, known) == known[n] for n in known), text
+            for id, guess in standing.items():
+                assert all(guess.value(n, known) == known[n] for n in known), guess.text
+                assert (id in tested) == (len(known) >= guess.tested_at), lines
             assert bool(standing) == (kind != "done"), lines
+            assert kind == "done" or should_ask() == (kind == "need"), lines
 
         if kind == "guess":
-            text = " ".join(words[1:])
-            value = read_formula(text.split(" ", 1)[1])
+            id, method, formula = line.split(" ", 3)[1:]
+            value, (form, size) = read_formula(formula), method_and_size(formula)
             assert all(value(n, known) == known[n] for n in known), line
-            standing[words[0]] = (text, value, len(known))
+            assert form == method and size < len(known), line
+            assert id not in used_ids and all(each.method != method for each in standing.values()), lines
+            used_ids.add(id)
+            tested_at = len(known) + tests * (formula.count(";") + 1)
+            standing[id] = Guess(f"{method} {formula}", value, method, size, tested_at)
         elif kind == "need":
             index = int(words[0])
             assert index == first + len(known), line
-            if term(index) is not None:
+            has_stopped = term(index) is None
+            if not has_stopped:
                 known[index] = term(index)
         elif kind == "retract":
-            _, value, _ = standing.pop(words[0])
             index = int(words[1])
-            assert value(index, known) == number(words[2]) != known[index], line
+            assert index == max(known), line
+            assert standing.pop(words[0]).value(index, known) == number(words[2]) != known[index], line
         elif kind == "tested":
-            text, _, known_when_guessed = standing[words[0]]
-            assert len(known) - known_when_guessed == tests * (text.count(";") + 1), line
+            assert len(known) == standing[words[0]].tested_at and words[0] not in tested, line
             tested.add(words[0])
         elif kind == "answer":
-            text, answer_value, _ = standing[words[0]]
+            assert words[0] == simplest(), lines
+            best = standing[words[0]]
             assert words[1] == ("tested" if words[0] in tested else "untested"), line
-            assert " ".join(words[2:]) == text, line
+            assert " ".join(words[2:]) == best.text, line
             answer = f"{words[1]} {words[2]}"
         elif kind == "predict":
             index = int(words[0])
             assert index == first + len(known) + len(predictions), line
-            assert number(words[1]) == answer_value(index, known | predictions), line
+            assert None not in predictions.values(), lines
+            assert number(words[1]) == best.value(index, known | predictions), line
             predictions[index] = number(words[1])
         else:
             assert kind in ("gave_up", "done"), line
 
+    assert not answer or len(predictions) == 10 or None in predictions.values(), lines
     return answer, predictions

@@ -2,9 +2,9 @@
 """Asks the built server about known sequences and random ones, and audits every line."""
 import random
 from concurrent.futures import ThreadPoolExecutor
-from math import comb, factorial
+from math import comb, factorial, prod
 
-from harness import audited_call, server
+from harness import METHODS, audited_call, method_and_size, server
 
 
 def fibonacci(n):
@@ -51,9 +51,57 @@ def check_random(seed):
     return audited_call(terms.get, count, first, rng.randint(1, 3))[0]
 
 
+def hidden_strand(rng, count):
+    """Returns the terms of a drawn formula, whose coefficients have any sign and are often 0 or 1."""
+    def drawn():
+        return rng.choices([-12, -2, -1, 0, 1, 1, 3, 10**20], k=rng.randint(1, 3))
+
+    def values(coefficients):
+        return [sum(c * n**power for power, c in enumerate(coefficients)) for n in range(count)]
+
+    top, bottom = values(drawn()), values(drawn())
+    while 0 in bottom:
+        bottom = values(drawn())
+
+    method = rng.choice(METHODS[:4])
+    if method == "polynomial":
+        return top
+    if method == "rational_function":
+        return [prod(bottom) * p // q for p, q in zip(top, bottom)]
+    if method == "term_ratio":
+        return [prod(top[:n]) * prod(bottom[n:]) for n in range(count)]
+
+    terms = drawn()
+    weights = drawn()[: len(terms)]
+    while len(terms) < count:
+        terms.append(sum(weight * terms[-1 - back] for back, weight in enumerate(weights)))
+    return terms
+
+
+def check_hidden(seed):
+    """Drawn formulas reach the signs, powers and parentheses that known sequences don't."""
+    rng = random.Random(seed)
+    first, stride = rng.choice([0, 1, 5, 999_999]), rng.choice([1, 1, 2, 3])
+    strands = [hidden_strand(rng, 12) for _ in range(stride)]
+    terms = dict(enumerate((term for turn in zip(*strands) for term in turn), first))
+    return audited_call(terms.get, 7 * stride, first)[0]
+
+
+# The audit counts sizes as README.md's table does.
+assert [
+    method_and_size("a(n) = (n^2 + n)/2"),
+    method_and_size("a(0) = 0, a(1) = 1, a(n) = a(n-1) + a(n-2)"),
+    method_and_size("a(0) = 1, a(n) = (4*n - 2)*a(n-1)/(n + 1)"),
+    method_and_size("a(n) = 60*n/(n + 1)"),
+    method_and_size("a(2*n) = n; a(1) = 1, a(2*n+1) = 2*a(2*n-1)"),
+] == list(zip(METHODS, [3, 4, 4, 3, 4]))
+
 with server(), ThreadPoolExecutor(8) as pool:
     list(pool.map(check_known, [(case, first) for case in KNOWN for first in (0, 1, 7)]))
     assert audited_call(lambda n: n**n, 12) == (None, {})
 
     answers = set(pool.map(check_random, range(2000)))
     assert {None, "tested recurrence", "untested interleaving"} <= answers, answers
+
+    answers = set(pool.map(check_hidden, range(300)))
+    assert answers == {f"tested {method}" for method in METHODS}, answers
