@@ -40,3 +40,4 @@
   `0 0 1 2 4 8` has no guess until it has a seventh term.
 - A term ratio that reaches 0 needs its term to spare by then, as later zeros would fit any ratio.
 - An interleaving skips a split whose formula is too large, and only gives up if no other split works.
+  A ratio only gives up if the formula that's too large is its simplest.

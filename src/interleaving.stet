@@ -33,16 +33,16 @@ fn smallest_rule(terms: [Integer], first_index: Size) -> Rule? {
 
 // Tries each choice. One whose formula is too large only matters if no other choice has a formula.
 fn smallest<T>(choices: [T], attempt: fn(T) -> Formula? fails TooLarge) -> Formula? {
-  var formulas = List<Formula>(), has_given_up = false
+  var formulas = List<Formula>(), too_large: TooLarge? = none
   for choice in choices {
-    fitted = attempt(choice) catch _ {
-      has_given_up = true
+    fitted = attempt(choice) catch failure {
+      too_large = failure
       continue
     }
 
     formulas.push(fitted else continue)
   }
 
-  if formulas.is_empty() and has_given_up { fail TooLarge {} }
+  if formulas.is_empty() and too_large is some(failure) { fail failure }
   formulas.min_by(formula => formula.size())
 }

@@ -24,6 +24,10 @@ fn terms_of(formula: Formula, count: Int) -> List<Integer> {
   terms
 }
 
+fn quotient(multiple: Integer, divisor: Integer) -> Integer {
+  (multiple.div_rem_truncated(divisor) else panic("the divisor is 0")).quotient
+}
+
 test "polynomials are found in lowest terms" {
   expect found(:polynomial, [0, 0]) == "a(n) = 0"
   expect found(:polynomial, [1, 4, 9, 16]) == "a(n) = n^2 + 2*n + 1"
@@ -137,6 +141,34 @@ test "any rational function is recovered from enough terms" (
   expect guess.fits(terms) and guess.size() <= hidden.size()
 }
 
+test "a ratio that's too large doesn't hide a simpler one" {
+  // These terms read the same backwards, so they also fit ratios of size 29, with huge
+  // coefficients.
+  zero = Integer.from_int(0)
+  quartic = [
+    Integer.from_int(2).pow(225),
+    zero,
+    Integer.from_int(3).pow(142),
+    zero,
+    Integer.from_int(5).pow(97),
+  ]
+  divisors = List.filled_by(30, at => polynomial.evaluate(quartic, 2 * at - 29))
+  var multiple = Integer.from_int(1)
+  for divisor in divisors {
+    multiple =
+      multiple.mul(quotient(divisor, divisor.magnitude.gcd(multiple.magnitude).to_integer()))
+  }
+
+  var terms = divisors.map(divisor => quotient(multiple, divisor))
+  expect terms.all(term => "{term}".size <= 1000)
+  expect Method.rational_function.fit(terms, 1_000_000)?.size() == 5
+}
+
+test "a ratio gives up if its simplest formula is too large" {
+  terms = List.filled_by(4, n => Integer.from_int(10).pow(2500 * n))
+  expect Method.term_ratio.fit(terms, 0) fails TooLarge { .. }
+}
+
 test "a ratio doesn't repeat another method's formula" {
   expect found(:term_ratio, [1, 2, 4, 8, 16, 32]) == "nothing"
   expect found(:rational_function, [1, 4, 9, 16, 25, 36]) == "nothing"
@@ -224,7 +256,7 @@ test "a split whose formula is too large doesn't hide one that works" {
   var rule = helpers.recurrence([2, 3, 5, 7, 11], [1, 0, 0, 0, 1])
   for edit seed in rule.seeds { seed = seed.pow(900) }
   terms = terms_of(Formula { first_index: 0, strands: [closed_form([0], [1]), rule] }, 39)
-  expect Method.recurrence.fit(List.filled_by(13, m => terms[3 * m]), 0) fails TooLarge {}
+  expect Method.recurrence.fit(List.filled_by(13, m => terms[3 * m]), 0) fails TooLarge { .. }
   expect Method.interleaving.fit(terms, 0)?.strands.size == 2
 }
 

@@ -37,6 +37,6 @@ pub fn run<E: Copy>(
 }
 
 fn attempt(method: Method, terms: [Integer], first_index: Size) -> Finding {
-  fitted = method.fit(terms, first_index) catch TooLarge {} { return :gave_up }
+  fitted = method.fit(terms, first_index) catch TooLarge { .. } { return :gave_up }
   if fitted is some(formula) { :found(formula) } else { :nothing }
 }

@@ -2,13 +2,14 @@
 import big { Integer }
 import ./formula { Rule }
 import ./polynomial { Polynomial }
-import ./relation { Column, Table }
+import ./relation { Column, Table, TooLarge }
 
 // Returns the smallest a(n) = P(n) / Q(n) that leaves a term to spare, unless that's a polynomial.
 pub fn fit_rational_function(terms: [Integer], first_index: Size) -> Rule? {
-  rules = find_ratios(terms, first_index, 0, none)
-    .map(ratio => Rule { constant: ratio.numerator, divisor: ratio.denominator })
-  best = try smallest_fitting(rules, terms, first_index)
+  best = try smallest_ratio(terms, first_index, 0, none, ratio => {
+    if_fitting(Rule { constant: ratio.numerator, divisor: ratio.denominator }, terms, first_index)
+  })
+
   if best.divisor.size > 1 { best } else { none }
 }
 
@@ -25,25 +26,44 @@ pub fn fit_term_ratio(terms: [Integer], first_index: Size) -> Rule? {
   }
 
   seeds = terms[..start + 1]
-  rules = find_ratios(terms[..end], first_index, seeds.size, 1)
-    .map(ratio => Rule { seeds, weights: [ratio.numerator], divisor: ratio.denominator })
-  best = try smallest_fitting(rules, terms, first_index)
+  best = try smallest_ratio(terms[..end], first_index, seeds.size, 1, ratio => {
+    rule = Rule { seeds, weights: [ratio.numerator], divisor: ratio.denominator }
+    if_fitting(rule, terms, first_index)
+  })
+
   if best.divisor.size > 1 or best.weights[0].size > 1 { best } else { none }
 }
 
 data Ratio { numerator: Polynomial, denominator: Polynomial }
 
-// Solves Q(n) * a(n) = P(n) * a(n - back) for each way of sharing the coefficients between P and Q.
-// If `back` is none, the right side is just P(n).
-fn find_ratios(terms: [Integer], first_index: Size, first_row: Size, back: Size?) -> List<Ratio> {
+// Solves Q(n) * a(n) = P(n) * a(n - back) for each way of sharing the coefficients between P and Q,
+// and returns the smallest solution that has a rule. If `back` is none, the right side is just
+// P(n). A solution that's too large to find only matters if there's no smaller one.
+fn smallest_ratio(
+  terms: [Integer],
+  first_index: Size,
+  first_row: Size,
+  back: Size?,
+  rule_for: fn(Ratio) -> Rule?,
+) -> Rule? {
   row_count = terms.size - first_row
-  var ratios = List<Ratio>(), max_numerator_size = row_count
+  var best: Rule? = none, too_large: TooLarge? = none
+
+  // With no more columns than rows, a relation isn't a matter of course.
+  var max_columns = row_count, max_numerator_size = row_count
   for denominator_size in 1..row_count {
-    // With no more columns than rows, a relation isn't a matter of course.
-    numerator_size = min(max_numerator_size, row_count - denominator_size)
+    numerator_size = min(max_numerator_size, max_columns - denominator_size)
+    if numerator_size < 1 { break }
+
     columns = List.filled_by(denominator_size, power => Column { power, back: 0 })
       + List.filled_by(numerator_size, power => Column { power, back })
-    coefficients = Table { terms, first_index, first_row, columns }.first_relation() else continue
+    solution = Table { terms, first_index, first_row, columns }.first_relation() catch failure {
+      too_large = failure
+      max_columns = failure.column_count - 1
+      continue
+    }
+
+    coefficients = solution else continue
 
     // P is 0 here, which only fits where Q is 0 too, or a term is.
     if coefficients.size <= denominator_size { break }
@@ -57,14 +77,16 @@ fn find_ratios(terms: [Integer], first_index: Size, first_row: Size, back: Size?
 
     // With a larger Q, only a smaller P can give more than a multiple of this ratio.
     max_numerator_size = ratio.numerator.size - 1
-    ratios.push(ratio)
-    if max_numerator_size == 0 { break }
+    best = rule_for(ratio) else continue
+    too_large = none
+    max_columns = coefficients.size - 1
   }
 
-  ratios
+  if too_large is some(failure) { fail failure }
+  best
 }
 
 // A ratio can solve its equations and still not fit, by being 0 / 0 at some term.
-fn smallest_fitting(rules: [Rule], terms: [Integer], first_index: Size) -> Rule? {
-  rules.filter(rule => rule.fits(terms, first_index)).min_by(rule => rule.size())
+fn if_fitting(take rule: Rule, terms: [Integer], first_index: Size) -> Rule? {
+  if rule.fits(terms, first_index) { rule } else { none }
 }

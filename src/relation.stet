@@ -13,8 +13,8 @@ const largest_prime = 134_217_689
 // at those counts.
 const max_primes = 512
 
-// A relation's coefficients would have more than 2,000 digits.
-pub data TooLarge {}
+// The relation among this many leading columns would have coefficients of more than 2,000 digits.
+pub data TooLarge { column_count: Size }
 
 // The values of n^power * a(n - back), or of n^power if `back` is none.
 pub data Column { power: Size, back: Size? }
@@ -42,7 +42,7 @@ pub fn Table.first_relation(self) -> List<Integer>? {
     prime = previous_prime(prime)
   }
 
-  fail TooLarge {}
+  fail TooLarge { column_count: lift.residues.size }
 }
 
 fn Table.cancels(self, relation: [Integer]) -> Bool {

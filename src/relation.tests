@@ -36,5 +36,5 @@ test "coefficients may have 2,000 digits, and far larger ones are reported" {
   first = Integer.from_int(10).pow(2000).sub_int(1)
   second = Integer.from_int(2).pow(6643)
   expect ratio_of([first, second]) == [second.neg(), first]
-  expect ratio_of([first, second.shl(400)]) fails TooLarge {}
+  expect ratio_of([first, second.shl(400)]) fails TooLarge { column_count: 2 }
 }
