@@ -30,8 +30,8 @@
 - Terms that are sent before they're needed are read in order, as each is asked for.
 - A malformed line, or a term with an index that wasn't asked for, ends the call with an error.
 - The opening line, and the rest of any line that has begun, may not stall for more than 60 seconds.
-- A shutdown doesn't wait for a term. The call ends with an error, and can be opened again later with
-  all its terms.
+- A shutdown doesn't wait for a term, and only waits a few seconds for a search. The call ends with an
+  error, and can be opened again later with all its terms.
 - Only a recurrence allows for irregular first terms, apart from zeros before a term ratio. For the
   other methods, leave those terms out and use `from`.
 - Of a method's formulas with the same size, the simplest has the fewest strands, or the denominator of

@@ -117,6 +117,10 @@ fn search(edit connection: Connection, edit inquiry: Inquiry) {
     }
 
     connection.flush()
+
+    // The lines so far are whole, so a shutdown can add its error, and needn't reset the
+    // connection.
+    connection.mark_idle()
   }) catch race.Interrupted {} {
     fail listener.EndReason.draining
   }
