@@ -97,6 +97,38 @@ test "a term may take a month, and other calls go on meanwhile" with scenarios {
   })
 }
 
+fn serve_one_call_at_a_time() -> u8 {
+  options = listener.Options { ..call.options, max_connections: 1 }
+  has_listened = listener.serve(
+    "127.0.0.1",
+    8090,
+    options,
+    _ => {},
+    connection => call.handle(edit connection),
+    call.send_goodbye,
+  )
+  if has_listened { 0 } else { 1 }
+}
+
+test "a waiting call keeps its place when the server is full" with scenarios {
+  scenarios.run(serve_one_call_at_a_time, () => {
+    expect send("slow", squares) == squares_guessed
+    wait(1h)
+    expect send("late", squares) == ["error the server is full"]
+    expect send("slow", "term 5 26\n").has("tested 1")
+  })
+}
+
+test "a term that stalls partway ends the call, and is never used" with scenarios {
+  with_server(() => {
+    expect send("a", squares + "term 5 2") == squares_guessed
+    wait(50s)
+    expect send("a", "") == []
+    wait(20s)
+    expect send("a", "") == ["error no whole line arrived in time"]
+  })
+}
+
 test "a shutdown doesn't wait for a term" with scenarios {
   with_server(() => {
     expect send("a", squares) == squares_guessed
@@ -115,6 +147,19 @@ test "Moser's circle looks like doubling until a fresh term refutes that" with s
       == ["guess 1 recurrence a(1) = 1, a(n) = 2*a(n-1)", "need 6"]
     expect send("a", "term 6 31\n") == ["retract 1 6 32", "guess 2 {moser}", "need 7"]
     expect answer_in(send("a", "term 7 57\n")) == "answer 2 tested {moser}"
+  })
+}
+
+test "a method with no guess races again, even while another's guess stands" with scenarios {
+  with_server(() => {
+    expect send("a", "sequence tests=2 1 2 3 4\n") == ["guess 1 polynomial a(n) = n + 1", "need 4"]
+    lines = send("a", "term 4 5\n")
+    expect lines.any(
+      line => line.ends_with("recurrence a(0) = 1, a(1) = 2, a(n) = 2*a(n-1) - a(n-2)")
+    )
+
+    // That guess was fitted to a(4), so it's one test behind.
+    expect send("a", "term 5 6\n").filter(line => line.starts_with("tested")) == ["tested 1"]
   })
 }
 

@@ -35,6 +35,18 @@ test "the largest opening fits in a line, and a larger one is refused" {
   expect parse_opening("sequence " + "9".repeat(1001)) fails BadLine { .. }
 }
 
+test "any term is read exactly, in an opening or a response" (chunks: [u64], is_negative: Bool) {
+  term = Integer.from_sign_and_magnitude(is_negative, big.Nat.from_limbs(chunks.first_items(51)))
+  expect parse_opening("sequence 1 {term} 1").terms[1] == term
+  expect parse_response("term 3 {term}", 3) == :term(term)
+}
+
+test "a line that isn't UTF-8 is refused" {
+  expect parse_opening(concat(["sequence 1 ", [u8(0xff)]])) fails BadLine {
+    reason: "the line isn't UTF-8",
+  }
+}
+
 test "a response is the term that was asked for, or stop" {
   expect parse_response("term 8 -34", 8) == :term(Integer.from_int(-34))
   expect parse_response("stop", 8) == :stop
