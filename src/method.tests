@@ -164,6 +164,22 @@ test "a ratio that's too large doesn't hide a simpler one" {
   expect Method.rational_function.fit(terms, 1_000_000)?.size() == 5
 }
 
+test "a ratio is found after a larger one that fits" {
+  expect found(:polynomial, [20, 20, 18, 15, 12]) == "a(n) = (n^3 - 9*n^2 + 8*n + 120)/6"
+  expect found(:rational_function, [20, 20, 18, 15, 12]) == "a(n) = 360/(n^2 - n + 18)"
+}
+
+test "a ratio is found after one that's too large" {
+  // The steps are 1 / Q(n), and symmetric, so they also fit a polynomial with huge denominators.
+  quadratic = [Integer.from_int(2).pow(3000), Integer.from_int(0), Integer.from_int(3).pow(1900)]
+  var terms = integers([1])
+  for n in reverse 1..7 {
+    terms.insert(0, terms[0].mul(polynomial.evaluate(quadratic, 2 * n - 7)))
+  }
+
+  expect Method.term_ratio.fit(terms, 0)?.size() == 4
+}
+
 test "a ratio gives up if its simplest formula is too large" {
   terms = List.filled_by(4, n => Integer.from_int(10).pow(2500 * n))
   expect Method.term_ratio.fit(terms, 0) fails TooLarge { .. }
@@ -215,6 +231,12 @@ test "an interleaving has the smallest rule for each strand" {
 test "of two interleavings with the same size, the one with fewer strands is found" {
   expect found(:interleaving, [-1, 0, -1, 0, 0, 0, 0, 0, 0])
     == "a(0) = -1, a(2) = -1, a(2*n) = 0; a(2*n+1) = 0"
+}
+
+test "a tie in a strand goes to the method that's higher in the table" {
+  expect found(:recurrence, [4, 1, 0, 0, 0]) == "a(0) = 4, a(1) = 1, a(n) = 0"
+  expect found(:interleaving, [4, 7, 1, 7, 0, 7, 0, 7, 0, 7])
+    == "a(2*n) = (-n^3 + 9*n^2 - 26*n + 24)/6; a(2*n+1) = 7"
 }
 
 test "every strand needs a term to spare" {
