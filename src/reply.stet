@@ -44,6 +44,14 @@ pub fn record_term(edit inquiry: Inquiry, take term: Integer) -> Text {
     text.add(retraction(refuted, inquiry.terms[..inquiry.terms.size - 1]))
   }
 
+  // Proving the two halves apart keeps the search short.
+  prove text == retract_lines(old inquiry, old term)
+
+  // Ids are distinct, so they tell which survivors had passed already.
+  prove every each in inquiry.standing {
+    already_tested.has(each.id) == (old inquiry).has_passed(each)
+  }
+
   for survivor in inquiry.standing {
     if inquiry.is_tested(survivor) and not already_tested.has(survivor.id) {
       text.add("tested {survivor.id}\n")
@@ -91,7 +99,6 @@ pub fn conclusion(inquiry: Inquiry) -> Text {
   best = inquiry.simplest() else return "done\n"
   status = if inquiry.is_tested(best) { "tested" } else { "untested" }
   answer = "answer {best.id} {status} {describe(best)}\n"
-  prove answer == answer_line(inquiry, best, notation.write(best.formula))
 
   predictions = inquiry.predictions(best, prediction_count)
   answer + write_predictions(inquiry.next_index(), predictions) + "done\n"

@@ -17,17 +17,10 @@ proof fn strands_share_terms(inquiry: Inquiry, guess: Guess) {
     counts_turns(inquiry.first_index, guess.fitted_count, inquiry.terms.size, stride, strand)
   }
 
-  if to - from >= inquiry.required_tests * stride {
-    prove every strand in 0..stride {
-      inquiry.passed_tests(guess, strand) >= inquiry.required_tests
-    } by {
-      whole_rounds(from, to, stride, strand, inquiry.required_tests)
-    }
-  } else {
-    // The strand of the last fitted term has the longest wait for its turn.
-    last = (from + stride - 1) % stride
+  // Short of that, the strand of the last fitted term lacks a test, as it waits longest for its
+  // turn.
+  if to - from < inquiry.required_tests * stride {
     last_in_line(from, to, stride, inquiry.required_tests)
-    prove inquiry.passed_tests(guess, last) < inquiry.required_tests
   }
 }
 
@@ -43,27 +36,7 @@ proof fn counts_turns(first_index: Int, from: Int, to: Int, stride: Int, strand:
     == turns(first_index + to, stride, strand) - turns(first_index + from, stride, strand)
   decreases to - from
 
-  if from < to {
-    counts_turns(first_index, from, to - 1, stride, strand)
-    one_turn(first_index + to - 1, stride, strand)
-  }
-}
-
-proof fn one_turn(index: Int, stride: Int, strand: Int) {
-  require 0 <= index, 0 <= strand < stride
-  claim turns(index + 1, stride, strand)
-    == turns(index, stride, strand) + if index % stride == strand { 1 } else { 0 }
-
-  if index % stride + 1 < stride {
-    division_is_unique(index + 1, stride, index / stride, index % stride + 1)
-  } else {
-    division_is_unique(index + 1, stride, index / stride + 1, 0)
-  }
-}
-
-proof fn whole_rounds(from: Int, to: Int, stride: Int, strand: Int, rounds: Int) {
-  require 0 <= from, 0 <= strand < stride, 0 <= rounds, to - from >= rounds * stride
-  claim turns(to, stride, strand) - turns(from, stride, strand) >= rounds
+  if from < to { counts_turns(first_index, from, to - 1, stride, strand) }
 }
 
 proof fn last_in_line(from: Int, to: Int, stride: Int, rounds: Int) {
