@@ -91,19 +91,41 @@ Proved, in src/formula.stet and src/inquiry.stet:
 - Every standing guess reproduces all the supplied terms in exact arithmetic, with no rounding and no
   0/0. The methods themselves aren't proved: each formula is checked on every call before it may
   stand, and the check is proved to accept just the formulas that reproduce the terms.
-- A standing guess only counts as tested if it predicted a term that arrived after the guess was made.
-- A fresh term removes just the guesses that didn't predict it.
-- No standing guess is smaller than the one that's chosen as the answer. Counting sizes and breaking
-  ties are only tested.
-- Predictions follow from the formula, and only stop early where it gives no integer.
+- A standing guess counts as tested exactly when each of its strands has predicted K terms that arrived
+  after the guess was made.
+- A fresh term removes just the guesses that didn't predict it, and no two standing guesses share an id.
+- No standing guess is smaller than the answer, and a tie goes by method, so the order in which the same
+  guesses arrive doesn't change which method wins. Counting sizes, and that the methods rank as in the
+  table, are only tested.
+- Predictions follow from the formula, and only stop early where it gives no integer, however large.
+
+Proved, in src/reply.stet and src/call.stet:
+
+- A fresh term's lines are a `retract` for each guess that missed it, and a `tested` for each that has
+  just become tested, and no others. The `answer` line names the simplest survivor with its true status,
+  and the `predict` lines have its predictions. That's proved byte for byte, apart from how a formula is
+  written.
+- Each term that's read is recorded once, and its lines are sent before the next `need` or the answer. A
+  guess is only sent once it stands, and is flushed at once. These proofs start from what the parser
+  returns, and don't show that the call has just one copy of its state.
+- The server sets no time limit on the wait for a term. The compiler checks that a call uses only the
+  network, the clock and tasks, so calls share no terms or guesses.
+
+The proofs rely on the claims of Stet's libraries, and don't rule out a panic, which ends only its call.
 
 Only tested:
 
-- That each method finds its smallest formula, and that a guess becomes tested after K terms a strand.
-- That the lines on the wire say what was proved. test/sequences.py reads the printed formulas with
-  Python's fractions, and audits every line of 2,000 calls.
+- That each method finds its smallest formula. src/plain_search.tests tries every shape of formula in
+  exact integers, and the methods have to agree with it on every sequence of up to seven terms from -1,
+  0 and 1, and on drawn ones of up to 14. Drawn formulas of each kind are also hidden and expected
+  back. Longer searches, and giving up, only have examples.
+- That the notebook's lines are read correctly, that a printed formula is the one that was checked, and
+  that terms are asked for when they should be. test/harness.py audits every line of over 2,300 calls.
+  It evaluates the printed formulas with Python's fractions, counts their sizes from their text, and
+  checks that the answer is the simplest one standing.
 - That waiting for a term delays no other call. test/load.py keeps 500 calls waiting while it runs the
-  largest sequences.
+  largest sequences. A waiting call does hold a connection, and keeps it when the server is full.
+- That a shutdown ends each call with an error, even during a search (test/shutdown.py).
 
 A search takes a few milliseconds for a dozen terms, and a second or two at the limits. Searches share
 the processors, so dozens of the largest at once can hold up a small one for a few seconds.
