@@ -10,6 +10,10 @@ rng = random.Random(1)
 half = [rng.randrange(10**999, 10**1000) for _ in range(50)]
 opening = "sequence from=1000000 " + " ".join(map(str, half + half[::-1]))
 
+# The next turn of this cycle refutes the polynomial, and leaves an interleaving to be tested.
+cycle = half[:10] + half[9::-1]
+cycle_opening = "sequence from=1000000 " + " ".join(map(str, cycle * 5))
+
 
 def start_call(text):
     call = socket.create_connection(ADDRESS, timeout=60)
@@ -18,15 +22,24 @@ def start_call(text):
 
 
 with server() as process:
+    asked = [start_call(cycle_opening + "\n") for _ in range(4)]
+    for _, lines in asked:
+        assert "need 1000100\n" in lines
+
     calls = [start_call(opening) for _ in range(64)]
 
     # Once this is answered, the calls before it have been accepted. Only then do they end their lines.
     assert start_call("sequence\n")[1].readline().startswith("error a sequence opens")
     for call, _ in calls:
         call.sendall(b"\n")
+
+    # These race again behind all the others, so the retraction may be their last line before the error.
+    for call, lines in asked:
+        call.sendall(f"term 1000100 {cycle[0]}\n".encode())
+        assert lines.readline().startswith("retract")
     process.terminate()
 
-    for call, lines in calls:
+    for call, lines in calls + asked:
         with call, lines:
             assert lines.readlines()[-1] == "error the server is shutting down\n"
     process.wait(10)
