@@ -37,6 +37,12 @@ spec fn is_reply(bytes: [u8]) -> Bool {
     or (last reply.conclusion returned lines and lines == bytes)
 }
 
+// Whether the listener knows that the lines so far are whole. Until it does, a shutdown resets the
+// connection, and can't add its error.
+spec fn is_between_lines() -> Bool {
+  after Connection.send returned _ { Connection.mark_idle called }
+}
+
 fn converse(edit connection: Connection) {
   // The inquiry's terms are the notebook's, with each recorded once and none left out.
   claim before Inquiry.new(first_index, required_tests, terms) {
@@ -62,6 +68,10 @@ fn converse(edit connection: Connection) {
   claim if succeeds {
     any reply.conclusion returned lines { Connection.send(bytes: lines) called }
   }
+
+  // A shutdown can end the call with an error, whether it's searching or waiting for a line.
+  claim before search(_, _) { is_between_lines() }
+  claim before Connection.read_line(_, _) { is_between_lines() }
 
   // The wait for a term has no time limit.
   claim before Connection.read_line(reading, _) {
@@ -107,6 +117,8 @@ fn search(edit connection: Connection, edit inquiry: Inquiry) {
       after Connection.send returned _ { Connection.flush called }
     }
 
+    claim if succeeds { is_between_lines() }
+
     match finding {
       :found(formula) => {
         guess = inquiry.propose(method, formula) else panic("a method's formula fits the terms")
@@ -117,9 +129,6 @@ fn search(edit connection: Connection, edit inquiry: Inquiry) {
     }
 
     connection.flush()
-
-    // The lines so far are whole, so a shutdown can add its error, and needn't reset the
-    // connection.
     connection.mark_idle()
   }) catch race.Interrupted {} {
     fail listener.EndReason.draining
