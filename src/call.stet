@@ -92,6 +92,7 @@ fn converse(edit connection: Connection) {
     if not inquiry.needs_term() { break }
     :term(term) = ask(edit connection, inquiry.next_index()) else break
     connection.send(reply.record_term(edit inquiry, term))
+    connection.mark_idle()
     search(edit connection, edit inquiry)
   }
 
