@@ -171,12 +171,32 @@ test "a prediction that isn't an integer is never rounded" with scenarios {
   })
 }
 
+// Six unrelated numbers, of up to 1,000 digits.
+fn large_numbers() -> List<Integer> {
+  [2, 3, 5, 7, 11, 13].map(base => Integer.from_int(base).pow(890))
+}
+
 test "a method says so when its formula is too large to find" with scenarios {
   with_server(() => {
     // The zeros make half of the equations trivial, so a recurrence fits any numbers between them.
-    numbers = [2, 3, 5, 7, 11, 13].map(base => Integer.from_int(base).pow(890))
-    expect send("a", "sequence 0 {numbers.map(number => "{number} 0").join(" ")}\n")
+    expect send("a", "sequence 0 {large_numbers().map(number => "{number} 0").join(" ")}\n")
       == ["gave_up recurrence", "done"]
+  })
+}
+
+test "a recurrence that misses the last term isn't reported as too large" with scenarios {
+  with_server(() => {
+    terms = large_numbers().map(number => "0 0 {number}").join(" ")
+    expect send("a", "sequence {terms} 0 0\n") == ["gave_up recurrence", "done"]
+    expect send("b", "sequence {terms} 0 0 1\n") == ["done"]
+  })
+}
+
+test "an interleaving with an unexplained strand isn't reported as too large" with scenarios {
+  with_server(() => {
+    // One strand has a huge recurrence, and the other has no formula. Either may be tried first.
+    terms = large_numbers().map(number => "0 1 {number} {number}").join(" ")
+    expect send("a", "sequence from={each(0, 1)} {terms} 0 2\n") == ["done"]
   })
 }
 
