@@ -345,3 +345,26 @@ test "the methods agree with a plain search on hidden formulas, even with a term
   if mistyped is some(nth) and nth <= count { terms[nth - 1] = terms[nth - 1].add_int(1) }
   expect disagreements(terms, first_index) == []
 }
+
+// Returns the methods that give up although a plain search finds no formula for them.
+fn false_alarms(terms: [Integer], first_index: Size) -> List<Method> {
+  Method.all.filter(method => {
+    _ = method.fit(terms, first_index) catch TooLarge { .. } {
+      return plain_search.smallest(method, terms, first_index) is none
+    }
+
+    false
+  })
+}
+
+// Zeros make some equations trivial, which is how a formula gets to be far larger than its terms.
+test "a method only gives up if it has a formula, for any short pattern of zeros and large terms" {
+  set_time_limit(120s)
+  period = each(2..=4)
+  pattern = each(1..1 << period)
+  terms = List.filled_by(27, at => {
+    Integer.from_int(at + 60).pow(500).add_int(1).mul_int((pattern >> (at % period)) & 1)
+  })
+
+  expect false_alarms(terms[..each(1..=terms.size)], 0) == []
+}
