@@ -13,15 +13,22 @@ pub fn fit(terms: [Integer], first_index: Size) -> Formula? {
   smallest(strides, stride => fit_strands(terms, first_index, stride))
 }
 
+// A strand whose rule is too large only matters if every other strand has a rule too.
 fn fit_strands(terms: [Integer], first_index: Size, stride: Size) -> Formula? {
-  var strands = List<Rule>()
+  var strands = List<Rule>(), too_large: TooLarge? = none
   for strand in 0..stride {
     start = (strand - first_index).floor_mod(stride)
     own_terms =
       List.filled_by((terms.size - start).ceil_div(stride), step => terms[start + step * stride])
-    strands.push(try smallest_rule(own_terms, (first_index + start) / stride))
+    rule = smallest_rule(own_terms, (first_index + start) / stride) catch failure {
+      too_large = failure
+      continue
+    }
+
+    strands.push(try rule)
   }
 
+  if too_large is some(failure) { fail failure }
   Formula { first_index, strands }
 }
 

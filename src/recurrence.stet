@@ -7,11 +7,11 @@ import ./relation { Column, Table }
 pub fn fit(terms: [Integer], first_index: Size) -> Rule? {
   if terms.size < 3 { return none }
 
-  // With the oldest term in the first column, a recurrence of order k shows as a relation among the
-  // first k + 1 columns. Those stop short of the last terms, so the rule still has to be checked.
-  max_order = (terms.size - 1) / 2
-  columns = List.filled_by(max_order + 1, at => Column { power: 0, back: max_order - at })
-  coefficients = try Table { terms, first_index, first_row: max_order, columns }.first_relation()
+  // A relation of lower order stops short of the last terms, so it still has to be checked. One
+  // that's too large to check is looked for again at its own order, where it has to reach them.
+  coefficients = try (lowest_relation(terms, first_index, (terms.size - 1) / 2) catch failure {
+    lowest_relation(terms, first_index, failure.column_count - 1)
+  })
 
   // Order 0 says that every term is 0, which is a polynomial.
   order = coefficients.size - 1
@@ -24,4 +24,11 @@ pub fn fit(terms: [Integer], first_index: Size) -> Rule? {
   }
 
   if rule.fits(terms, first_index) { rule } else { none }
+}
+
+// With the oldest term in the first column, a recurrence of order k shows as a relation among the
+// first k + 1 columns.
+fn lowest_relation(terms: [Integer], first_index: Size, max_order: Size) -> List<Integer>? {
+  columns = List.filled_by(max_order + 1, at => Column { power: 0, back: max_order - at })
+  Table { terms, first_index, first_row: max_order, columns }.first_relation()
 }
