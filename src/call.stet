@@ -105,6 +105,9 @@ fn search(edit connection: Connection, edit inquiry: Inquiry) {
   entrants = Method.all.filter(method => not inquiry.standing.any(guess => guess.method == method))
   terms = copy inquiry.terms
   race.run(entrants, terms, inquiry.first_index, (method, finding) => {
+    // A guess goes by the name of the method that made it, which is what breaks a tie.
+    claim before Inquiry.propose(_, credited, _) { credited == method }
+
     // A guess that stands is sent at once, and doesn't wait in the buffer for the slower methods.
     claim if succeeds {
       after Inquiry.propose returned some(made) { reply.guess(made) called }

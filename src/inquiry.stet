@@ -28,6 +28,11 @@ pub type Inquiry {
 
   claim every guess in @standing { guess.fitted_count <= @terms.size and guess.id <= @last_id }
 
+  // The notebook's options stay as it gave them.
+  claim every method {
+    @first_index == old @first_index and @required_tests == old @required_tests
+  }
+
   // A line names a guess by its id, so no two share one.
   claim every later in 0..@standing.size {
     every earlier in 0..later { @standing[earlier].id < @standing[later].id }
@@ -35,6 +40,7 @@ pub type Inquiry {
 
 pub fn Inquiry.new(first_index: Size, required_tests: Size, take terms: List<Integer>) -> Inquiry {
   require required_tests >= 1
+  claim result.first_index == first_index and result.required_tests == required_tests
   claim result.terms == terms and result.standing.is_empty()
 
   Inquiry { first_index, required_tests, terms }
@@ -49,6 +55,7 @@ pub fn Inquiry.propose(edit self, method: Method, take formula: Formula) -> Gues
   claim @terms == old @terms
   claim match result {
     some(guess) => @standing == old @standing + [guess]
+      and guess.method == method
       and guess.formula == formula
       and guess.fitted_count == @terms.size
     none => @standing == old @standing
