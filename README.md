@@ -88,9 +88,10 @@ spare, and has to predict its own K fresh terms.
 
 Proved, in src/formula.stet and src/inquiry.stet:
 
-- Every standing guess reproduces all the supplied terms in exact arithmetic, with no rounding and no
-  0/0. The methods themselves aren't proved: each formula is checked on every call before it may
-  stand, and the check is proved to accept just the formulas that reproduce the terms.
+- Every standing guess reproduces the opening terms and each term that was asked for, in exact
+  arithmetic, with no rounding and no 0/0. The methods themselves aren't proved: each formula is checked
+  on every call before it may stand, and the check is proved to accept just the formulas that reproduce
+  the terms.
 - A standing guess counts as tested exactly when each of its strands has predicted K terms that arrived
   after the guess was made.
 - A fresh term removes just the guesses that didn't predict it, and no two standing guesses share an id.
@@ -110,6 +111,8 @@ Proved, in src/reply.stet and src/call.stet:
   returns, and don't show that the call has just one copy of its state.
 - The server sets no time limit on the wait for a term. The compiler checks that a call uses only the
   network, the clock and tasks, so calls share no terms or guesses.
+- A call tells the listener that its lines are whole before it searches or waits for a term, so that a
+  shutdown can add an error. That the error arrives is only tested.
 
 The proofs rely on the claims of Stet's libraries, and don't rule out a panic, which ends only its call.
 
@@ -118,14 +121,18 @@ Only tested:
 - That each method finds its smallest formula. src/plain_search.tests tries every shape of formula in
   exact integers, and the methods have to agree with it on every sequence of up to seven terms from -1,
   0 and 1, and on drawn ones of up to 14. Drawn formulas of each kind are also hidden and expected
-  back. Longer searches, and giving up, only have examples.
+  back. Longer searches only have examples.
+- That a method only gives up if it has a formula. The same search has to find one, on every repeating
+  pattern of up to four zeros and large terms. The two ratios never give up on those, and only have
+  examples.
 - That the notebook's lines are read correctly, that a printed formula is the one that was checked, and
   that terms are asked for when they should be. test/harness.py audits every line of over 2,300 calls.
   It evaluates the printed formulas with Python's fractions, counts their sizes from their text, and
   checks that the answer is the simplest one standing.
 - That waiting for a term delays no other call. test/load.py keeps 500 calls waiting while it runs the
   largest sequences. A waiting call does hold a connection, and keeps it when the server is full.
-- That a shutdown ends each call with an error, even during a search (test/shutdown.py).
+- That a shutdown ends each call with an error, even during a search before or after a fresh term
+  (test/shutdown.py).
 
 A search takes a few milliseconds for a dozen terms, and a second or two at the limits. Searches share
 the processors, so dozens of the largest at once can hold up a small one for a few seconds.
