@@ -61,7 +61,11 @@ Each connection is a call about one sequence, in lines of text. Spaces or commas
 A predicted VALUE is `none` where the formula gives no integer, and the predictions end there.
 
 After each fresh term, the methods that have no standing guess race again. The server asks for terms
-until the simplest survivor is tested, no guess stands, or it has asked for 50.
+until the simplest survivor is tested, no guess stands, or it has asked for 50. The limit of 50 holds
+even when the tests need more, as three strands with `tests=20` do. The answer is then `untested`.
+
+A term counts as supplied only if it's in the opening line or answers a `need`. One that's sent early
+and never asked for is ignored, even if it contradicts the answer.
 
 A call opens with up to 100 terms, each term has up to 1,000 digits, `from` is 0 to 1,000,000, and
 `tests` is 1 to 20.

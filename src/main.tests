@@ -77,6 +77,14 @@ test "a notebook can ask for more tests, and can send terms before they're neede
   })
 }
 
+test "a term that's never asked for is ignored, even if it contradicts the answer" with scenarios {
+  with_server(() => {
+    lines = send("a", squares + "term 5 26\nterm 6 99\n")
+    expect answer_in(lines) == "answer 1 tested polynomial a(n) = n^2 + 1"
+    expect lines.has("predict 6 37") and lines.last() == "done"
+  })
+}
+
 test "a term for another index ends the call, and refutes nothing" with scenarios {
   with_server(() => {
     expect send("a", squares) == squares_guessed
