@@ -29,6 +29,20 @@ test "a bad opening ends the call with the reason" with scenarios {
   })
 }
 
+test "an opening with thousands separators is refused" with scenarios {
+  with_server(() => {
+    terms = each(
+      "1,000 2,000 3,000",
+      "1, 1, 2, 5, 14, 42, 132, 429, 1,430, 4,862, 16,796, 58,786",
+      "1,10,100,1,000",
+      "from=1,500 1 2 3",
+    )
+    reply = write_bytes("a", "sequence {terms}\n", 1s)
+    expect reply.bytes() == "error write numbers without thousands separators\n"
+    expect reply.is_closed()
+  })
+}
+
 test "a call that never opens is dropped" with scenarios {
   with_server(() => {
     expect send("a", "sequence 1 2") == []
@@ -249,5 +263,25 @@ test "a call asks for at most 50 terms, and then says that its answer is unteste
     expect lines.count(line => line.starts_with("need")) == 50
     expect answer_without_id(lines)
       == "untested interleaving a(3*n) = 4; a(3*n+1) = 9; a(3*n+2) = 1"
+  })
+}
+
+test "commas alone can separate terms of three digits" with scenarios {
+  with_server(() => {
+    expect send("a", "sequence from=1 tests=2 100,200,300\n")
+      == ["guess 1 polynomial a(n) = 100*n", "need 4"]
+    expect send("a", "term 4 400\n").last() == "need 5"
+    lines = send("a", "term 5 500\n")
+    expect answer_in(lines) == "answer 1 tested polynomial a(n) = 100*n"
+    expect lines.first_where(line => line.starts_with("predict")) == "predict 6 600"
+  })
+}
+
+test "commas and spaces can be mixed where no comma is doubtful" with scenarios {
+  with_server(() => {
+    expect send("a", "sequence 1000,2000 3000\n")
+      == ["guess 1 polynomial a(n) = 1000*n + 1000", "need 3"]
+    lines = send("b", "sequence 1,2,3, 4,5,6\n")
+    expect lines.any(line => line.ends_with("polynomial a(n) = n + 1")) and lines.last() == "need 6"
   })
 }
