@@ -41,6 +41,51 @@ test "any term is read exactly, in an opening or a response" (chunks: [u64], is_
   expect parse_response("term 3 {term}", 3) == :term(term)
 }
 
+const has_separators = "write numbers without thousands separators"
+
+test "a table's row is read as its numbers, or refused if any is grouped" (numbers: [Int]) {
+  row = [7] + numbers.first_items(99)
+  line = "sequence " + row.map(number => number.with_commas()).join(each(" ", ", ", "\t"))
+  if row.all(number => -1000 < number < 1000) {
+    expect parse_opening(line).terms == integers(row)
+  } else {
+    expect parse_opening(line) fails BadLine { reason: has_separators }
+  }
+}
+
+// README.md's rule for doubtful commas, on a line that's given as each word with the gap before it.
+fn is_refused(pieces: [(Str, Str)]) -> Bool {
+  first = pieces.find_where(((_, word)) => word.to_int() is not none) else panic("no terms")
+  last = pieces.find_last_where(((_, word)) => word.to_int() is not none) else panic("no terms")
+  is_spaced = pieces[first + 1..last + 1].any(((gap, _)) => gap.has(' ') or gap.has('\t'))
+
+  // Every word ends in a digit, apart from "sequence".
+  pieces[1..].any(((gap, word)) => {
+    gap == "," and word.size == 3 and word[0].is_digit() and (is_spaced or word[0] == '0')
+  })
+}
+
+test "any three words are refused by the rule for doubtful commas, or else each is read whole" {
+  words = ["42", "250", "050", "-25", "0250", "from=1"]
+  gaps = [",", " ", "\t", ", ", " ,", ",,"]
+  pieces: List<(Str, Str)> = [
+    (each(" ", ","), each(words)),
+    (each(gaps), each(words)),
+    (each(gaps), each(words)),
+  ]
+  terms = pieces.filter_map(((_, word)) => word.to_int())
+  if terms.is_empty() { return }
+
+  for ending in ["", " ", ", tests=2"] {
+    line = "sequence" + pieces.map(((gap, word)) => gap + word).join("") + ending
+    if is_refused(pieces) {
+      expect parse_opening(line) fails BadLine { reason: has_separators }
+    } else {
+      expect parse_opening(line).terms == integers(terms)
+    }
+  }
+}
+
 test "a line that isn't UTF-8 is refused" {
   expect parse_opening(concat(["sequence 1 ", [u8(0xff)]])) fails BadLine {
     reason: "the line isn't UTF-8",
@@ -53,4 +98,5 @@ test "a response is the term that was asked for, or stop" {
 
   line = each("", "34", "term 8", "term 7 34", "term 9 34", "term 8 34 55", "term 8 1/2", "stop 8")
   expect parse_response(line, 8) fails BadLine { .. }
+  expect parse_response("term 8 1,000", 8) fails BadLine { .. }
 }
