@@ -2,8 +2,6 @@
 
 ## Open questions about the spec
 
-- **Should `1,000` be refused?** Commas separate terms, so it's read as 1 and 0, with no warning.
-  Refusing leading zeros would catch that one, but not `1,234`.
 - **Should a fresh term have more room than an opening one?** Both have 1,000 digits. So the server
   may ask for a longer term, and then end the call with an error when it gets the right one.
 
@@ -16,6 +14,8 @@
 5. Waiting for one sequence's next term never delays another sequence, and I may take as long as I
    need.
 6. The formula that I read is the formula that was checked.
+7. My opening line is either refused, or read as one term for each number that spaces, tabs or commas
+   set apart. Digits are never joined across a comma.
 
 ## Other rules that a user would notice
 

@@ -70,6 +70,16 @@ and never asked for is ignored, even if it contradicts the answer.
 A call opens with up to 100 terms, each term has up to 1,000 digits, `from` is 0 to 1,000,000, and
 `tests` is 1 to 20.
 
+Write numbers without thousands separators. A comma is *doubtful* if it has a digit just before it, and
+exactly three digits just after it, with no further digit. An opening line gets just
+`error write numbers without thousands separators` if either of these holds:
+
+- It has a doubtful comma, and also a space or tab between its first term and its last, as in
+  `1,500 2,500`.
+- It has a doubtful comma that's followed by 0, as in `1,10,100,1,000`.
+
+So `100,200,300` is three terms. The rule can't catch everything: `1,234` alone is still two terms.
+
 ## The methods
 
 | Method | Example | Size |
@@ -133,6 +143,8 @@ Only tested:
   that terms are asked for when they should be. test/harness.py audits every line of over 2,300 calls.
   It evaluates the printed formulas with Python's fractions, counts their sizes from their text, and
   checks that the answer is the simplest one standing.
+- That thousands separators are refused. src/request.tests draws rows of grouped numbers, and checks the
+  rule on lines of three words with each kind of gap.
 - That waiting for a term delays no other call. test/load.py keeps 500 calls waiting while it runs the
   largest sequences. A waiting call does hold a connection, and keeps it when the server is full.
 - That a shutdown ends each call with an error, even during a search before or after a fresh term

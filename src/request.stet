@@ -10,6 +10,7 @@ const max_tests = 20
 pub const max_line_size = max_opening_terms * (max_digits + 4) + 256
 
 const separators = ascii_set(" \t,")
+const digits = ascii_set("0123456789")
 
 pub data Opening { first_index: Size = 0, required_tests: Size = 1, terms: List<Integer> = [] }
 
@@ -34,11 +35,36 @@ pub fn parse_opening(line: [u8]) -> Opening {
     }
   }
 
+  if may_have_grouped_digits(line) {
+    fail BadLine { reason: "write numbers without thousands separators" }
+  }
+
   if not (1 <= opening.terms.size <= max_opening_terms) {
     fail BadLine { reason: "a sequence opens with 1 to {max_opening_terms} terms" }
   }
 
   opening
+}
+
+// A comma can also separate terms, as in "100,200,300". So a doubtful one is only taken for a
+// thousands separator if the terms are spaced too, or if it would give a term a leading zero.
+fn may_have_grouped_digits(line: [u8]) -> Bool {
+  are_terms_spaced = line.words().filter(part => has_term(part)).size > 1
+  for at in 0..line.size {
+    if is_doubtful_comma(line, at) and (are_terms_spaced or line[at + 1] == '0') { return true }
+  }
+
+  false
+}
+
+// Of an opening's well-formed words, only the terms don't start with a letter.
+fn has_term(part: [u8]) -> Bool {
+  part.split(',').any(word => word.first() is some(start) and not start.is_letter())
+}
+
+// Whether there's a comma here, with a digit before it and exactly three after it.
+fn is_doubtful_comma(line: [u8], at: Size) -> Bool {
+  line[at] == ',' and at > 0 and line[at - 1].is_digit() and line.skip(at + 1, digits) == at + 4
 }
 
 // A term has to name its index, so that a repeated or skipped one can't refute a good guess.
