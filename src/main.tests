@@ -285,3 +285,52 @@ test "commas and spaces can be mixed where no comma is doubtful" with scenarios 
     expect lines.any(line => line.ends_with("polynomial a(n) = n + 1")) and lines.last() == "need 6"
   })
 }
+
+fn power_of_ten(exponent: Size) -> Integer { Integer.from_int(10).pow(exponent) }
+
+fn factorial(n: Int) -> Integer {
+  var product = Integer.from_int(1)
+  for factor in 2..=n { product = product.mul_int(factor) }
+  product
+}
+
+test "a call ends with its answer when the next term would have over 1,000 digits" with scenarios {
+  with_server(() => {
+    terms = List.filled_by(12, at => "{factorial(at + 438)}").join(" ")
+    lines = send("a", "sequence from=438 {terms}\n")
+    expect lines.count(line => line.starts_with("need")) == 0
+    expect lines[..2].map(line => line.words().list()[2]).sorted() == ["interleaving", "term_ratio"]
+    expect answer_without_id([lines[2]]).starts_with("untested term_ratio")
+    expect lines[3..]
+      == List.filled_by(10, at => "predict {at + 450} {factorial(at + 450)}") + ["done"]
+  })
+}
+
+test "a term of exactly 1,000 digits is the last that's asked for" with scenarios {
+  with_server(() => {
+    formula = "recurrence a(996) = {power_of_ten(996)}, a(n) = 10*a(n-1)"
+    terms = List.filled_by(3, at => "{power_of_ten(at + 996)}").join(" ")
+    expect send("a", "sequence from=996 tests=2 {terms}\n") == ["guess 1 {formula}", "need 999"]
+    expect send("a", "term 999 {power_of_ten(999)}\n").filter(line => not line.starts_with("guess"))
+      == ["answer 1 untested {formula}"]
+        + List.filled_by(10, at => "predict {at + 1000} {power_of_ten(at + 1000)}")
+        + ["done"]
+  })
+}
+
+test "a term's sign isn't one of its digits" with scenarios {
+  with_server(() => {
+    formula = "recurrence a(996) = -{power_of_ten(996)}, a(n) = 10*a(n-1)"
+    terms = List.filled_by(3, at => "-{power_of_ten(at + 996)}").join(" ")
+    expect send("a", "sequence from=996 {terms}\n") == ["guess 1 {formula}", "need 999"]
+    expect answer_in(send("a", "term 999 -{power_of_ten(999)}\n")) == "answer 1 tested {formula}"
+  })
+}
+
+test "a fresh term of over 1,000 digits is refused" with scenarios {
+  with_server(() => {
+    expect send("a", "sequence 1 2 3\n").last() == "need 3"
+    expect send("a", "term 3 {power_of_ten(1000)}\n")
+      == ["error a term is an integer of at most 1000 digits"]
+  })
+}
