@@ -1,4 +1,5 @@
 // Handles one call, from the notebook's opening line to the answer.
+import big { Integer }
 import net
 import tasks
 import server/listener { Connection }
@@ -43,6 +44,14 @@ spec fn is_between_lines() -> Bool {
   after Connection.send returned _ { Connection.mark_idle called }
 }
 
+// Whether the next term has at most 1,000 digits, supposing that the simplest guess is right.
+spec fn expects_allowed_term(inquiry: Inquiry) -> Bool {
+  best = inquiry.simplest() else return true
+  every term: Integer {
+    if best.formula.gives(inquiry.terms, term.value()) { decimal(term.value().abs()).size <= 1000 }
+  }
+}
+
 fn converse(edit connection: Connection) {
   // The inquiry's terms are the notebook's, with each recorded once and none left out.
   claim before Inquiry.new(first_index, required_tests, terms) {
@@ -72,6 +81,11 @@ fn converse(edit connection: Connection) {
   // A shutdown can end the call with an error, whether it's searching or waiting for a line.
   claim before search(_, _) { is_between_lines() }
   claim before Connection.read_line(_, _) { is_between_lines() }
+
+  // The notebook is never set to work on a term that's expected to be refused.
+  claim before reply.need(index) {
+    last Inquiry.next_index(asking) returned index and expects_allowed_term(asking)
+  }
 
   // The wait for a term has no time limit.
   claim before Connection.read_line(reading, _) {

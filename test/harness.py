@@ -18,6 +18,8 @@ ADDRESS = ("127.0.0.1", int(os.environ["PORT"]))
 # In the order of README.md's table, which breaks ties.
 METHODS = ["polynomial", "recurrence", "term_ratio", "rational_function", "interleaving"]
 
+LARGEST_TERM = 10**1000 - 1
+
 Guess = namedtuple("Guess", "text value method size tested_at")
 
 
@@ -97,6 +99,9 @@ def audited_call(term, count, first=0, tests=1):
         return min(standing, key=lambda id: (standing[id].size, METHODS.index(standing[id].method)))
 
     def should_ask():
+        expected = standing[simplest()].value(first + len(known), known)
+        if expected is not None and abs(expected) > LARGEST_TERM:
+            return False
         return not has_stopped and len(known) < count + 50 and simplest() not in tested
 
     for line in lines:

@@ -4,7 +4,7 @@ import random
 from concurrent.futures import ThreadPoolExecutor
 from math import comb, factorial, prod
 
-from harness import METHODS, audited_call, method_and_size, server
+from harness import LARGEST_TERM, METHODS, audited_call, method_and_size, server
 
 
 def fibonacci(n):
@@ -87,6 +87,18 @@ def check_hidden(seed):
     return audited_call(terms.get, 7 * stride, first)[0]
 
 
+def check_near_limit(seed):
+    """Scales a sequence so that its terms run out of digits at the end of the opening, or soon after."""
+    rng = random.Random(seed)
+    count = rng.randint(3, 10)
+    values = rng.choice([hidden_strand(rng, 20), list(map(rng.choice(KNOWN)[1], range(20)))])
+    values[rng.randrange(20)] += rng.choice([0, 1])
+    peak = max(1, *map(abs, values[: count + rng.randint(0, 3)]))
+    scale = LARGEST_TERM // peak * rng.choice([-1, 1])
+    terms = {n: scale * value for n, value in enumerate(values) if abs(scale * value) <= LARGEST_TERM}
+    return audited_call(terms.get, count, 0, rng.randint(1, 3))[0]
+
+
 # The audit counts sizes as README.md's table does.
 assert [
     method_and_size("a(n) = (n^2 + n)/2"),
@@ -105,3 +117,6 @@ with server(), ThreadPoolExecutor(8) as pool:
 
     answers = set(pool.map(check_hidden, range(300)))
     assert answers == {f"tested {method}" for method in METHODS}, answers
+
+    answers = set(pool.map(check_near_limit, range(300)))
+    assert {"tested polynomial", "untested polynomial", "untested term_ratio"} <= answers, answers
