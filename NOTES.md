@@ -1,10 +1,5 @@
 # Notes
 
-## Open questions about the spec
-
-- **Should a fresh term have more room than an opening one?** Both have 1,000 digits. So the server
-  may ask for a longer term, and then end the call with an error when it gets the right one.
-
 ## Rules that must always hold
 
 1. Every standing guess reproduces every term that I supplied, exactly.
@@ -16,6 +11,7 @@
 6. The formula that I read is the formula that was checked.
 7. My opening line is either refused, or read as one term for each number that spaces, tabs or commas
    set apart. Digits are never joined across a comma.
+8. If the simplest standing guess is right about a term that I'm asked for, the server accepts that term.
 
 ## Other rules that a user would notice
 

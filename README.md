@@ -64,6 +64,10 @@ After each fresh term, the methods that have no standing guess race again. The s
 until the simplest survivor is tested, no guess stands, or it has asked for 50. The limit of 50 holds
 even when the tests need more, as three strands with `tests=20` do. The answer is then `untested`.
 
+The asking also ends, as if by `stop`, when the simplest survivor predicts more than 1,000 digits for
+the next term, since that term would be refused. The sign isn't a digit. If it predicts no integer, the
+server still asks.
+
 A term counts as supplied only if it's in the opening line or answers a `need`. One that's sent early
 and never asked for is ignored, even if it contradicts the answer.
 
@@ -123,6 +127,8 @@ Proved, in src/reply.stet and src/call.stet:
 - Each term that's read is recorded once, and its lines are sent before the next `need` or the answer. A
   guess is only sent once it stands, and is flushed at once. These proofs start from what the parser
   returns, and don't show that the call has just one copy of its state.
+- The server never asks for a term that the simplest survivor predicts to have more than 1,000 digits.
+  That it accepts every term of up to 1,000 is only tested.
 - The server sets no time limit on the wait for a term. The compiler checks that a call uses only the
   network, the clock and tasks, so calls share no terms or guesses.
 - A call tells the listener that its lines are whole before it searches or waits for a term, so that a
@@ -140,7 +146,7 @@ Only tested:
   pattern of up to four zeros and large terms. The two ratios never give up on those, and only have
   examples.
 - That the notebook's lines are read correctly, that a printed formula is the one that was checked, and
-  that terms are asked for when they should be. test/harness.py audits every line of over 2,300 calls.
+  that terms are asked for when they should be. test/harness.py audits every line of over 2,600 calls.
   It evaluates the printed formulas with Python's fractions, counts their sizes from their text, and
   checks that the answer is the simplest one standing.
 - That thousands separators are refused. src/request.tests draws rows of grouped numbers, and checks the

@@ -103,7 +103,7 @@ fn converse(edit connection: Connection) {
   for _ in 0..max_asked_terms {
     invariant has_caught_up()
 
-    if not inquiry.needs_term() { break }
+    if not should_ask(inquiry) { break }
     :term(term) = ask(edit connection, inquiry.next_index()) else break
     connection.send(reply.record_term(edit inquiry, term))
     connection.mark_idle()
@@ -151,6 +151,16 @@ fn search(edit connection: Connection, edit inquiry: Inquiry) {
   }) catch race.Interrupted {} {
     fail listener.EndReason.draining
   }
+}
+
+// A term is costly, so one that would be refused if the simplest guess is right isn't asked for.
+fn should_ask(inquiry: Inquiry) -> Bool {
+  claim result == (inquiry.needs_term() and expects_allowed_term(inquiry))
+
+  if not inquiry.needs_term() { return false }
+  best = inquiry.simplest() else return false
+  expected = best.formula.next(inquiry.terms) else return true
+  request.is_allowed_term(expected)
 }
 
 fn ask(edit connection: Connection, index: Int) -> request.Response {

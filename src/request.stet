@@ -81,6 +81,9 @@ fn split_words(line: [u8]) -> List<Str> {
   text.split_in(separators).filter(word => not word.is_empty())
 }
 
+// Whether a notebook that sent this term would have it accepted. The sign isn't a digit.
+pub fn is_allowed_term(term: Integer) -> Bool { term.magnitude.decimal().size <= max_digits }
+
 fn parse_term(word: Str) -> Integer {
   Integer.parse_decimal(word, max_digits)
     else fail BadLine { reason: "a term is an integer of at most {max_digits} digits" }

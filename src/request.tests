@@ -41,6 +41,19 @@ test "any term is read exactly, in an opening or a response" (chunks: [u64], is_
   expect parse_response("term 3 {term}", 3) == :term(term)
 }
 
+test "a term is allowed just when it's accepted, on each side of the limit" {
+  size = each(999..=1001)
+  magnitude = each("1" + "0".repeat(size - 1), "9".repeat(size))
+  word = each("", "+", "-") + magnitude
+  term = Integer.parse_decimal(word) else panic("not a number")
+  expect is_allowed_term(term) == (size <= 1000)
+  if size <= 1000 {
+    expect parse_response("term 3 {word}", 3) == :term(term)
+  } else {
+    expect parse_response("term 3 {word}", 3) fails BadLine { .. }
+  }
+}
+
 const has_separators = "write numbers without thousands separators"
 
 test "a table's row is read as its numbers, or refused if any is grouped" (numbers: [Int]) {
