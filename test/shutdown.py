@@ -8,7 +8,10 @@ from harness import ADDRESS, server
 # A polynomial fits these at once, as they read the same backwards. The ratios take far longer.
 rng = random.Random(1)
 half = [rng.randrange(10**999, 10**1000) for _ in range(50)]
-opening = "sequence from=1000000 " + " ".join(map(str, half + half[::-1]))
+
+# Its next term may be 2^100 times as large. That has to be short enough to ask for, or a call whose
+# search finished would end before the shutdown.
+opening = "sequence from=1000000 " + " ".join(str(term // 2**100) for term in half + half[::-1])
 
 # The next turn of this cycle refutes the polynomial, and leaves an interleaving to be tested.
 cycle = half[:10] + half[9::-1]
