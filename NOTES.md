@@ -12,14 +12,21 @@
 7. My opening line is either refused, or read as one term for each number that spaces, tabs or commas
    set apart. Digits are never joined across a comma.
 8. If the simplest standing guess is right about a term that I'm asked for, the server accepts that term.
+9. The server never asks for more than M terms while it has no guess, where M is my `explore` option.
+10. A holonomic formula, alone or as a strand, is only guessed if my terms determine it with two to
+    spare. Every rule above holds for it too.
 
 ## Other rules that a user would notice
 
 - Guesses arrive, and get their ids, in the order that the methods finish, which can vary between
   runs. The answer's formula doesn't vary.
-- Two methods may each guess the same sequence, in different forms.
+- Two methods may each guess the same sequence, in different forms or in the same words.
 - A method whose guess stands doesn't race again, even if a fresh term would allow it a smaller formula.
 - The server only asks for a term once every method in the race has finished.
+- A method that gave up has no guess, so the server still explores, and the method may give up again
+  after each term.
+- With no guess, the server can't tell how long the next term is. If it has over 1,000 digits, sending
+  it ends the call with an error.
 - Terms that are sent before they're needed are read in order, as each is asked for.
 - A line only counts once its newline has arrived. If the notebook closes its sending side first, an
   opening gets no reply, and a term is taken as `stop`.
@@ -28,13 +35,15 @@
 - A waiting call is never dropped to make room. If waiting calls fill the server, new calls are refused.
 - A shutdown doesn't wait for a term, and waits at most a few seconds for a search. The call ends with
   an error, and can be opened again later with up to 100 of its terms.
-- Only a recurrence allows for irregular first terms, apart from zeros before a term ratio. For the
-  other methods, leave those terms out and use `from`.
-- A constant ratio after zeros is a recurrence, where each zero adds 2 to the size, and not a term
-  ratio. So `0 0 1 2 4 8` has no guess without a seventh term.
+- A recurrence allows for any number of irregular first terms, a holonomic formula for up to three, and
+  a term ratio only for zeros. Otherwise, leave those terms out and use `from`.
+- A constant ratio after zeros isn't a term ratio. It's a recurrence, where each zero adds 2 to the size,
+  and with up to three zeros it's also a holonomic formula, where each adds 1.
+- A holonomic formula gives no term where Q is 0, even if its equation holds there. So its predictions
+  end at such a term, and a fresh term there retracts it.
 - Of a method's formulas with the same size, the simplest has the fewest strands, or the denominator of
   lowest degree. Each strand's formula is chosen as an answer would be.
 - A term ratio that reaches 0 needs its term to spare by then, as later zeros would fit any ratio.
 - A method only gives up if it has a formula. An interleaving silently skips a split whose formula is
-  too large, even if it has the fewest numbers, and only gives up if no other split works. A ratio only
-  gives up if the formula that's too large is its simplest.
+  too large, even if it has the fewest numbers, and only gives up if no other split works. A ratio, or
+  the holonomic method, only gives up if the formula that's too large is the one that it would guess.
