@@ -42,7 +42,7 @@ Each connection is a call about one sequence, in lines of text. Spaces or commas
 
 | The notebook sends | Meaning |
 |-|-|
-| `sequence [from=N] [tests=K] TERM ...` | Opens the call. The first term is a(N), and a formula has to predict K fresh terms. By default N is 0 and K is 1. |
+| `sequence [from=N] [tests=K] [explore=M] TERM ...` | Opens the call. The first term is a(N), a formula has to predict K fresh terms, and the server may ask for M terms while it has no guess. By default N is 0, K is 1 and M is 0. |
 | `term N VALUE` | Answers `need N`. There's no time limit. |
 | `stop` | Answers `need N` by asking for the best guess so far. So does closing the sending side. |
 
@@ -64,6 +64,12 @@ After each fresh term, the methods that have no standing guess race again. The s
 until the simplest survivor is tested, no guess stands, or it has asked for 50. The limit of 50 holds
 even when the tests need more, as three strands with `tests=20` do. The answer is then `untested`.
 
+With `explore=M`, a call that has no standing guess goes on, whether at its opening or after a
+retraction. The server asks for the next term, and every method races again. It does that at most M
+times in the whole call. A term that's asked for while a guess stands doesn't count towards M, but both
+kinds count towards the 50. A guess that follows such a term was fitted to it, and still needs all its
+own tests. If no guess stands when M is used up, or at a `stop`, the call ends with just `done`.
+
 The asking also ends, as if by `stop`, when the simplest survivor predicts more than 1,000 digits for
 the next term, since that term would be refused. The sign isn't a digit. If it predicts no integer, the
 server still asks.
@@ -71,8 +77,8 @@ server still asks.
 A term counts as supplied only if it's in the opening line or answers a `need`. One that's sent early
 and never asked for is ignored, even if it contradicts the answer.
 
-A call opens with up to 100 terms, each term has up to 1,000 digits, `from` is 0 to 1,000,000, and
-`tests` is 1 to 20.
+A call opens with up to 100 terms, each term has up to 1,000 digits, `from` is 0 to 1,000,000,
+`tests` is 1 to 20, and `explore` is 0 to 50.
 
 Write numbers without thousands separators. A comma is *doubtful* if it has a digit just before it, and
 exactly three digits just after it, with no further digit. An opening line gets just

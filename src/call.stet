@@ -100,10 +100,16 @@ fn converse(edit connection: Connection) {
   connection.idle_timeout = forever
 
   search(edit connection, edit inquiry)
+  var explored_count = 0
   for _ in 0..max_asked_terms {
     invariant has_caught_up()
 
-    if not should_ask(inquiry) { break }
+    if inquiry.standing.is_empty() and explored_count < opening.explore_limit {
+      explored_count += 1
+    } else if not should_ask(inquiry) {
+      break
+    }
+
     :term(term) = ask(edit connection, inquiry.next_index()) else break
     connection.send(reply.record_term(edit inquiry, term))
     connection.mark_idle()

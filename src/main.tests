@@ -334,3 +334,62 @@ test "a fresh term of over 1,000 digits is refused" with scenarios {
       == ["error a term is an integer of at most 1000 digits"]
   })
 }
+
+test "explore counts the terms that are asked for with no guess, over the whole call"
+    with scenarios {
+  with_server(() => {
+    expect send("a", "sequence explore=2 5\n") == ["need 1"]
+    expect send("a", "term 1 5\n") == ["guess 1 polynomial a(n) = 5", "need 2"]
+    expect send("a", "term 2 7\n") == ["retract 1 2 5", "need 3"]
+    expect send("a", "term 3 1\n") == ["done"]
+  })
+}
+
+test "a stop while exploring ends the call, with an answer only if a guess stands" with scenarios {
+  with_server(() => {
+    expect send("a", "sequence explore=2 5\nstop\n") == ["need 1", "done"]
+    expect answer_in(send("b", "sequence explore=2 5\nterm 1 5\nstop\n"))
+      == "answer 1 untested polynomial a(n) = 5"
+    expect send("c", "sequence explore=2 5\nterm 1 5\nterm 2 7\nstop\n").last_items(2)
+      == ["need 3", "done"]
+  })
+}
+
+test "a guess that was fitted to an explored term still needs all its tests" with scenarios {
+  with_server(() => {
+    expect send("a", "sequence tests=2 explore=1 from=1 2 5 10\n") == ["need 4"]
+    expect send("a", "term 4 17\n") == squares_guessed
+    expect send("a", "term 5 26\n") == ["need 6"]
+    expect answer_in(send("a", "term 6 37\n")) == "answer 1 tested polynomial a(n) = n^2 + 1"
+  })
+}
+
+test "explore changes nothing while a guess stands" with scenarios {
+  with_server(() => {
+    expect send("a", "sequence explore=50 1 2 3\nterm 3 4\n")
+      == send("b", "sequence 1 2 3\nterm 3 4\n")
+  })
+}
+
+test "an explore that's out of range is refused" with scenarios {
+  with_server(() => {
+    expect send("a", "sequence explore={each(51, -1)} 1 2 3\n") == ["error explore must be 0 to 50"]
+  })
+}
+
+test "explored terms count towards the limit of 50" with scenarios {
+  with_server(() => {
+    // The first term tests a guess, so only 49 of the rest are asked for.
+    responses = List.filled_by(51, at => "term {at + 2} {Integer.from_int(at + 2).pow(at + 2)}\n")
+    lines = send("a", "sequence explore=50 1 1\n{responses.join("")}")
+    expect lines.count(line => line.starts_with("need")) == 50
+    expect lines.last_items(2) == ["need 51", "done"]
+  })
+}
+
+test "a method that gives up doesn't stop the exploring" with scenarios {
+  with_server(() => {
+    terms = large_numbers().map(number => "{number} 0").join(" ")
+    expect send("a", "sequence explore=1 0 {terms}\n") == ["gave_up recurrence", "need 13"]
+  })
+}

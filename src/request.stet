@@ -5,6 +5,7 @@ const max_opening_terms = 100
 const max_digits = 1000
 const max_first_index = 1_000_000
 const max_tests = 20
+const max_explore = 50
 
 // This leaves room for each term's sign and separator, and for the options.
 pub const max_line_size = max_opening_terms * (max_digits + 4) + 256
@@ -12,7 +13,13 @@ pub const max_line_size = max_opening_terms * (max_digits + 4) + 256
 const separators = ascii_set(" \t,")
 const digits = ascii_set("0123456789")
 
-pub data Opening { first_index: Size = 0, required_tests: Size = 1, terms: List<Integer> = [] }
+pub data Opening {
+  first_index: Size = 0,
+  required_tests: Size = 1,
+  // How many terms may be asked for while no guess stands, in the whole call.
+  explore_limit: Size = 0,
+  terms: List<Integer> = [],
+}
 
 // What a notebook says when it has been asked for a term.
 pub type Response = term(Integer) | stop
@@ -31,6 +38,8 @@ pub fn parse_opening(line: [u8]) -> Opening {
       (_, none) => opening.terms.push(parse_term(word))
       ("from", some(value)) => opening.first_index = parse_option("from", value, 0, max_first_index)
       ("tests", some(value)) => opening.required_tests = parse_option("tests", value, 1, max_tests)
+      ("explore", some(value)) =>
+        opening.explore_limit = parse_option("explore", value, 0, max_explore)
       else => fail BadLine { reason: "unknown option" }
     }
   }
