@@ -34,6 +34,9 @@ In a notebook that has client/ on its path, pass `investigate` the function that
     for line in investigate(lambda n: comb(2 * n, n) // (n + 1), 12):
         print(line)
 
+It also takes the options below, as `first`, `tests` and `explore`. With `explore=5`, it computes up to
+five more terms if nothing fits.
+
 The server saves nothing, and has no sign-in or encryption, so listen on an address that you trust.
 
 ## The protocol

@@ -4,14 +4,16 @@ import sys
 from math import comb
 
 
-def investigate(term, count, first=0, tests=1, address=("127.0.0.1", 9000)):
+def investigate(term, count, first=0, tests=1, address=("127.0.0.1", 9000), explore=0):
     """Sends `count` terms from term(first) on, and yields each line that the server sends.
 
     When the server needs another term, this calls `term` again. It may return None to stop there.
+    The server may ask for up to `explore` terms while it has no guess.
     """
+    options = f"from={first} tests={tests}" + (f" explore={explore}" if explore else "")
     opening = " ".join(str(term(n)) for n in range(first, first + count))
     with socket.create_connection(address) as call, call.makefile() as lines:
-        call.sendall(f"sequence from={first} tests={tests} {opening}\n".encode())
+        call.sendall(f"sequence {options} {opening}\n".encode())
         for line in lines:
             if not line.endswith("\n"):
                 break

@@ -85,12 +85,12 @@ def method_and_size(text):
     return "recurrence", 2 * len(seeds)  # Each seed has a weight, which isn't printed if it's 0.
 
 
-def audited_call(term, count, first=0, tests=1):
+def audited_call(term, count, first=0, tests=1, explore=0):
     """Makes a call and checks each line. Returns the answer's status and method, and its predictions."""
-    lines = list(investigate(term, count, first, tests, ADDRESS))
+    lines = list(investigate(term, count, first, tests, ADDRESS, explore))
     known = {n: term(n) for n in range(first, first + count)}
     standing, tested, answer, predictions = {}, set(), None, {}
-    used_ids, has_stopped = set(), False
+    used_ids, has_stopped, explored = set(), False, 0
 
     def number(word):
         return None if word == "none" else int(word)
@@ -99,10 +99,14 @@ def audited_call(term, count, first=0, tests=1):
         return min(standing, key=lambda id: (standing[id].size, METHODS.index(standing[id].method)))
 
     def should_ask():
+        if has_stopped or len(known) >= count + 50:
+            return False
+        if not standing:
+            return explored < explore
         expected = standing[simplest()].value(first + len(known), known)
         if expected is not None and abs(expected) > LARGEST_TERM:
             return False
-        return not has_stopped and len(known) < count + 50 and simplest() not in tested
+        return simplest() not in tested
 
     for line in lines:
         kind, *words = line.split(" ")
@@ -110,8 +114,8 @@ def audited_call(term, count, first=0, tests=1):
             for id, guess in standing.items():
                 assert all(guess.value(n, known) == known[n] for n in known), guess.text
                 assert (id in tested) == (len(known) >= guess.tested_at), lines
-            assert bool(standing) == (kind != "done"), lines
-            assert kind == "done" or should_ask() == (kind == "need"), lines
+            assert should_ask() == (kind == "need"), lines
+            assert kind == "need" or bool(standing) == (kind == "answer"), lines
 
         if kind == "guess":
             id, method, formula = line.split(" ", 3)[1:]
@@ -125,6 +129,7 @@ def audited_call(term, count, first=0, tests=1):
         elif kind == "need":
             index = int(words[0])
             assert index == first + len(known), line
+            explored += not standing
             has_stopped = term(index) is None
             if not has_stopped:
                 known[index] = term(index)

@@ -36,7 +36,7 @@ def check_known(case):
     assert len(predictions) == 10 and all(term(n) == value for n, value in predictions.items())
 
 
-def check_random(seed):
+def check_random(seed, explore=0):
     """Few values and short runs make for coincidences, and so for many retractions."""
     rng = random.Random(seed)
     first, count = rng.choice([0, 1, 5, 999_999]), rng.randint(1, 12)
@@ -48,7 +48,7 @@ def check_random(seed):
         choices = rng.choice([[0, 1], [0, 0, 0, 1], [-2, -1, 0, 1, 2], [1, 2, 4, 6, 12]])
         values = rng.choices(choices, k=20)
     terms = dict(enumerate(values[: rng.randint(count, 20)], first))
-    return audited_call(terms.get, count, first, rng.randint(1, 3))[0]
+    return audited_call(terms.get, count, first, rng.randint(1, 3), explore)[0]
 
 
 def hidden_strand(rng, count):
@@ -114,6 +114,11 @@ with server(), ThreadPoolExecutor(8) as pool:
 
     answers = set(pool.map(check_random, range(2000)))
     assert {None, "tested recurrence", "untested interleaving"} <= answers, answers
+
+    answers = set(pool.map(lambda seed: check_random(seed, [1, 2, 5, 50][seed % 4]), range(2000, 2600)))
+    assert {None, "tested recurrence", "untested interleaving"} <= answers, answers
+    assert audited_call(lambda n: n**n, 1, explore=50) == (None, {})
+    assert audited_call(fibonacci, 1, explore=10)[0] == "tested recurrence"
 
     answers = set(pool.map(check_hidden, range(300)))
     assert answers == {f"tested {method}" for method in METHODS}, answers
