@@ -5,6 +5,8 @@
 // eliminates modulo small primes, where one prime is usually enough to rule a relation out. If
 // there is one, it's rebuilt from its residues and then checked in exact arithmetic.
 import big { Integer }
+import random
+import xxh
 
 // Primes stay below 2^27, so that an Int can add up 500 products before they're reduced.
 const largest_prime = 134_217_689
@@ -12,6 +14,9 @@ const largest_prime = 134_217_689
 // These are enough for coefficients of 2,000 digits. It's a power of 2, as rebuilding is only tried
 // at those counts.
 const max_primes = 512
+
+// A drawn prime is unlucky for about one table in a million.
+const trial_prime_count = 3
 
 // The relation among this many leading columns would have coefficients of more than 2,000 digits.
 pub data TooLarge { column_count: Size }
@@ -43,6 +48,40 @@ pub fn Table.first_relation(self) -> List<Integer>? {
   }
 
   fail TooLarge { column_count: lift.residues.size }
+}
+
+// Returns primes for `has_sole_relation`. They're drawn by a hash of the terms, since terms that
+// were multiples of any fixed primes would always be unlucky.
+pub fn trial_primes(terms: [Integer]) -> List<Int> {
+  var hash = xxh.Xxh64.new()
+  for term in terms { hash.add(term.signed_bytes()) }
+
+  var rng = random.new(hash.digest())
+  List.filled_by(
+    trial_prime_count,
+    _ => previous_prime(rng.between(largest_prime / 2, largest_prime) | 1),
+  )
+}
+
+// Whether the columns have just one relation, apart from its multiples, and `is_usable` accepts it.
+// That's given the relation modulo a prime, and the prime, and may only ask that values aren't 0.
+//
+// This rebuilds nothing, so it's quick however large the coefficients are. It never accepts one of
+// several relations, or an unusable one, since what's independent or not 0 modulo any prime is so
+// in the integers too. It's only wrong about anything else if all the primes are unlucky.
+pub fn Table.has_sole_relation(self, primes: [Int], is_usable: fn([Int], Int) -> Bool) -> Bool {
+  var is_sole = false
+  for prime in primes {
+    residues = @first_relation_modulo(prime) else return false
+    if is_sole or not is_usable(residues, prime) { continue }
+
+    // With a second relation, some combination of the two could do without this one's last column.
+    var others = copy self
+    others.columns.remove(residues.size - 1)
+    is_sole = others.first_relation_modulo(prime) is none
+  }
+
+  is_sole
 }
 
 fn Table.cancels(self, relation: [Integer]) -> Bool {

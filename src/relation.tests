@@ -38,3 +38,36 @@ test "coefficients may have 2,000 digits, and far larger ones are reported" {
   expect ratio_of([first, second]) == [second.neg(), first]
   expect ratio_of([first, second.shl(400)]) fails TooLarge { column_count: 2 }
 }
+
+// Whether there's just one x * a(n) + y * a(n-1) + z * a(n-2) = 0, and its x isn't 0.
+fn has_sole_recurrence(values: [Int], primes: [Int]) -> Bool {
+  columns = List.filled_by(3, back => Column { power: 0, back })
+  terms = integers(values)
+  Table { terms, first_index: 0, first_row: 2, columns }.has_sole_relation(
+    primes,
+    (residues, _) => residues[0] != 0,
+  )
+}
+
+test "a relation is sole only if there's no other, and it's usable" {
+  primes = [largest_prime]
+  expect has_sole_recurrence([1, 1, 2, 3, 5, 8], primes)
+  expect has_sole_recurrence([7, 1, 2, 4, 8, 16], primes)
+  expect not has_sole_recurrence([1, 1, 2, 3, 5, 9], primes)
+  expect not has_sole_recurrence([1, 2, 4, 8, 16, 32], primes)
+  expect not has_sole_recurrence([1, 2, 4, 8, 16, 31], primes)
+}
+
+test "one lucky prime is enough to tell whether a relation is sole" {
+  primes = each([101, largest_prime], [largest_prime, 101])
+  expect has_sole_recurrence([101, 101, 202, 303, 505, 808], primes)
+  expect not has_sole_recurrence([1, 1, 2, 3, 5, 8 + 101], primes)
+}
+
+test "trial primes are in range, and change with the terms" (values: [Int]) {
+  primes = trial_primes(integers(values))
+  expect primes.all(
+    prime => 1 << 25 < prime <= largest_prime and prime % 2 == 1 and is_odd_prime(prime)
+  )
+  expect trial_primes(integers(values + primes)) != primes
+}
