@@ -1,0 +1,87 @@
+import ./helpers { integers, plain }
+import ./notation
+import ./relation { TooLarge }
+
+// The formula that's found, as the notebook would read it.
+fn found(values: [Int], first_index: Size = 0) -> Text {
+  notation.write(plain(fit(integers(values), first_index) else return "nothing", first_index))
+}
+
+const motzkin: List<Int> = [1, 1, 2, 4, 9, 21, 51, 127, 323, 835, 2188, 5798]
+const motzkin_rule = "a(n) = ((2*n + 1)*a(n-1) + (3*n - 3)*a(n-2))/(n + 2)"
+const derangements: List<Int> = [1, 0, 1, 2, 9, 44, 265, 1854, 14_833]
+
+test "a rule is in lowest terms, and each polynomial counts at the highest degree" {
+  expect found(motzkin) == "a(0) = 1, a(1) = 1, {motzkin_rule}"
+  expect found(derangements) == "a(0) = 1, a(1) = 0, a(n) = (n - 1)*a(n-1) + (n - 1)*a(n-2)"
+  expect fit(integers(each(motzkin, derangements)), 0)?.size() == 7
+}
+
+test "a rule needs two terms to spare, and later zeros don't count" {
+  expect found(derangements[..8]) == "nothing"
+  expect found([1, 0, 1, 0, 5, 0, 61, 0, 1385, 0, 50_521, 0, 2_702_765, 0, 199_360_981, 0])
+    == "nothing"
+
+  pairings = [1, 0, 1, 0, 3, 0, 15, 0, 105, 0, 945, 0, 10_395, 0, 135_135]
+  expect found(pairings) == "a(0) = 1, a(1) = 0, a(n) = (n - 1)*a(n-2)"
+  expect found(pairings[..14]) == "nothing"
+}
+
+test "up to three starting terms can be irregular" {
+  expect found([0, 0, 1, 2, 4, 8]) == "a(0) = 0, a(1) = 0, a(2) = 1, a(n) = 2*a(n-1)"
+  expect found([1, 1, 1, 3, 12, 60, 360, 2520], 1)
+    == "a(1) = 1, a(2) = 1, a(3) = 1, a(n) = (n - 1)*a(n-1)"
+  expect found([7, 5, 3, 1, 2, 4, 8]) == "a(0) = 7, a(1) = 5, a(2) = 3, a(3) = 1, a(n) = 2*a(n-1)"
+
+  // An equation of order 2 with a zero for P2 would have room for the fourth.
+  expect found([9, 7, 5, 3, 1, 2, 4, 8, 16]) == "nothing"
+}
+
+test "a recurrence or a term ratio is left to its own method, and no larger rule is guessed" {
+  expect found([1, 1, 2, 5, 14, 42, 132, 429, 1430, 4862, 16_796, 58_786]) == "nothing"
+  expect found([0, 1, 1, 2, 3, 5, 8, 13, 21, 34, 55, 89]) == "nothing"
+}
+
+test "a mistyped term isn't excused by Q being 0 there" {
+  var values = List.filled_by(16, n => 1 << n)
+  values[each(8, 15)] += 1
+  expect found(values) == "nothing"
+}
+
+// The terms of n^degree * a(n) = a(n-1) + a(n-order), scaled so that they're integers.
+fn terms_with(order: Size, degree: Size, count: Size) -> List<Integer> {
+  var scale = Integer.from_int(1)
+  for n in 1..count { scale = scale.mul(Integer.from_int(n).pow(degree)) }
+
+  var terms = List.filled_by(order, at => scale.mul_int(at * at + 1))
+  for n in order..count {
+    total = terms[n - 1].add(terms[n - order])
+    terms.push((total.div_rem_floor(Integer.from_int(n).pow(degree)) else panic("n is 0")).quotient)
+  }
+
+  terms
+}
+
+test "the order and the degree go up to 10" {
+  expect fit(terms_with(10, 1, 40), 0)?.size() == 31
+  expect fit(terms_with(11, 1, 40), 0) is none
+  expect fit(terms_with(2, 10, 40), 0)?.size() == 34
+  expect fit(terms_with(2, 11, 40), 0) is none
+}
+
+test "terms that are multiples of the primes don't hide a rule" {
+  var terms = integers(motzkin)
+  for prime in relation.trial_primes(terms) + [134_217_689, 134_217_649, 134_217_617] {
+    terms = terms.map(term => term.mul_int(prime))
+  }
+
+  rule = fit(terms, 0) else panic("nothing was found")
+  expect notation.write(plain(rule)).ends_with(motzkin_rule)
+}
+
+test "it only gives up if the rule that it would guess is too large" {
+  powers = List.filled_by(8, n => Integer.from_int(10).pow(2500 * n))
+  expect fit(integers([7]) + powers, 0) fails TooLarge { .. }
+  expect fit(powers, 0) is none
+  expect fit(integers([7]) + powers + integers([7]), 0) is none
+}
