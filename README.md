@@ -102,6 +102,7 @@ So `100,200,300` is three terms. The rule can't catch everything: `1,234` alone 
 | `term_ratio` | `a(0) = 1, a(n) = (4*n - 2)*a(n-1)/(n + 1)` | 4 |
 | `rational_function` | `a(n) = 60*n/(n + 1)` | 3 |
 | `interleaving` | `a(2*n) = n; a(1) = 1, a(2*n+1) = 2*a(2*n-1)` | 4 |
+| `holonomic` | `a(0) = 1, a(1) = 0, a(n) = (n - 1)*a(n-1) + (n - 1)*a(n-2)` | 7 |
 
 A formula's size is how many numbers were fitted: its starting terms and its coefficients, including
 zeros, less one for each equation's scale. The simplest formula is the smallest, and a tie goes to the
@@ -109,7 +110,26 @@ method that's higher in the table. A method only guesses a formula that's smalle
 terms, since anything can be fitted without a term to spare.
 
 Each strand of an interleaving is explained by one of the other methods. It needs its own term to
-spare, and has to predict its own K fresh terms.
+spare, or two if it's holonomic, and has to predict its own K fresh terms.
+
+A holonomic formula is a recurrence whose coefficients are polynomials in n:
+
+    Q(n)*a(n) = P1(n)*a(n-1) + ... + Pk(n)*a(n-k)
+
+- Its order k is 1 to 10, and Pk isn't the zero polynomial. Its degree d is the highest among the
+  polynomials, from 0 to 10.
+- It has s starting terms, from k to k + 3, which allows for an irregular start. At every later term the
+  equation holds, and Q isn't 0.
+- Its size is s + (k + 1)*(d + 1) - 1, so every polynomial counts as having degree d.
+- It needs two terms to spare, and zeros after the starting terms don't count. So size + 2 is at most s
+  plus the number of later terms that aren't 0. The example above needs nine terms.
+- The terms have to determine the equation. Apart from its constant multiples, no other with at most
+  that order and degree holds at all the later terms.
+
+Of the formulas that meet these rules, the method takes the smallest, then the lowest order, then the
+lowest degree. If that one has s = k, and also k = 1 or d = 0, it makes no guess, since that's a term
+ratio or a recurrence. The formula is written solved for a(n), with whole coefficients that have no
+common factor, and with Q's leading coefficient positive.
 
 ## What's proved, and what's only tested
 
@@ -171,4 +191,5 @@ the processors, so dozens of the largest at once can hold up a small one for a f
 ## The code
 
 src/call.stet runs a call, with request.stet and reply.stet for its lines. race.stet runs the methods
-that method.stet lists, and relation.stet is the linear algebra behind the recurrences and ratios.
+that method.stet lists, and relation.stet is the linear algebra behind the recurrences, the ratios
+and the holonomic formulas.

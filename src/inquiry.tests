@@ -29,9 +29,16 @@ test "a fresh term refutes one guess and tests another" {
 }
 
 test "a tie goes to the method that's higher in the table, whichever guessed first" {
-  ranking: List<Method> = [:polynomial, :recurrence, :term_ratio, :rational_function, :interleaving]
-  higher = each(0..4)
-  lower = each(higher + 1..5)
+  ranking: List<Method> = [
+    :polynomial,
+    :recurrence,
+    :term_ratio,
+    :rational_function,
+    :interleaving,
+    :holonomic,
+  ]
+  higher = each(0..5)
+  lower = each(higher + 1..6)
   var inquiry = Inquiry(0, 1, integers([1, 2, 4]))
   for rank in each([higher, lower], [lower, higher]) {
     expect inquiry.propose(ranking[rank], doubling()) is not none

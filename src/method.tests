@@ -100,8 +100,8 @@ test "a term ratio can start or end with zeros" {
   expect found(:term_ratio, [3, 7, 1, 9, 0, 0, 0, 0, 0, 0, 0, 0]) == "nothing"
 }
 
-test "a constant ratio after zeros needs as many terms as a recurrence" {
-  expect found(each(Method.all), [0, 0, 1, 2, 4, 8]) == "nothing"
+test "a constant ratio after zeros is holonomic one term before it's a recurrence" {
+  expect Method.all.filter(method => found(method, [0, 0, 1, 2, 4, 8]) != "nothing") == [:holonomic]
   expect found(:recurrence, [0, 0, 1, 2, 4, 8, 16])
     == "a(0) = 0, a(1) = 0, a(2) = 1, a(n) = 2*a(n-1)"
 }
@@ -318,6 +318,19 @@ test "the methods agree with a plain search on any sequence of small terms" (
   expect disagreements(integers(values), first_index) == []
 }
 
+// A holonomic rule whose first `count` terms are integers, in the same way as `hidden_term_ratio`.
+fn hidden_holonomic(weights: [Few], divisor: Few, first_index: Index, count: Int) -> Rule {
+  positive = integers(divisor.map(coefficient => coefficient.abs() + 1))
+  var scale = Integer.from_int(1)
+  for n in first_index..first_index + count { scale = scale.mul(polynomial.evaluate(positive, n)) }
+
+  Rule {
+    seeds: List.filled_by(weights.size, at => scale.mul_int(at + 1)),
+    divisor: positive,
+    weights: weights.map(weight => integers(weight)),
+  }
+}
+
 type Few = List<Small> where 1 <= it.size <= 3
 data Hidden { method: Method, first: Few, second: Few }
 type HiddenStrands = List<Hidden> where 1 <= it.size <= 3
@@ -329,6 +342,7 @@ fn Hidden.terms(self, first_index: Index, count: TermCount) -> List<Integer> {
     :recurrence => plain(helpers.recurrence(@first, @second.first_items(@first.size)), first_index)
     :term_ratio => plain(hidden_term_ratio(@first, @second, first_index), first_index)
     :rational_function => hidden_rational(@first, @second, first_index, count)
+    :holonomic => plain(hidden_holonomic([@first, @second], [1], first_index, count), first_index)
   }
 
   terms_of(formula, count)

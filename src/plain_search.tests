@@ -13,6 +13,7 @@ pub fn size_of(strands: [Shape]) -> Int { strands.sum(shape => shape.seeds + sha
 // The strands of the method's smallest formula.
 pub fn smallest(method: Method, terms: [Integer], first_index: Int) -> List<Shape>? {
   if method == :interleaving { return smallest_interleaving(terms, first_index) }
+  if method == :holonomic { return smallest_holonomic(terms, first_index) }
 
   // Zeros after a term ratio has reached 0 aren't terms to spare.
   leading_zeros = terms.find_where(term => not term.is_zero()) else terms.size
@@ -55,6 +56,25 @@ fn shapes(method: Method, size: Int, leading_zeros: Int) -> List<Shape> {
   }
 }
 
+fn smallest_holonomic(terms: [Integer], first_index: Int) -> List<Shape>? {
+  for size in 1..terms.size {
+    for order in 1..=10 {
+      for degree in 0..=10 {
+        seeds = size + 1 - (order + 1) * (degree + 1)
+        if not (order <= seeds <= order + 3) { continue }
+        if size + 2 > seeds + terms[seeds..].count(term => not term.is_zero()) { continue }
+
+        shape = Shape { seeds, divisor: degree + 1, weights: List.filled(order, degree + 1) }
+        if shape.can_fit(terms, first_index) and shape.is_determined(terms, first_index) {
+          return if seeds == order and (order == 1 or degree == 0) { none } else { [shape] }
+        }
+      }
+    }
+  }
+
+  none
+}
+
 fn smallest_interleaving(terms: [Integer], first_index: Int) -> List<Shape>? {
   var best: List<Shape>? = none
   for stride in 2..=terms.size {
@@ -67,7 +87,7 @@ fn smallest_interleaving(terms: [Integer], first_index: Int) -> List<Shape>? {
 }
 
 fn smallest_strands(terms: [Integer], first_index: Int, stride: Int) -> List<Shape>? {
-  methods: List<Method> = [:polynomial, :recurrence, :term_ratio, :rational_function]
+  methods: List<Method> = [:polynomial, :recurrence, :term_ratio, :rational_function, :holonomic]
   indexes = List.filled_by(terms.size, at => first_index + at)
   var strands = List<Shape>()
   for strand in 0..stride {
@@ -80,18 +100,25 @@ fn smallest_strands(terms: [Integer], first_index: Int, stride: Int) -> List<Sha
   strands
 }
 
-// Each term after the seeds gives a linear equation in the coefficients. Some solution has a
-// divisor that's never 0, unless the equations force it to be 0 at one of the terms.
-fn Shape.can_fit(self, terms: [Integer], first_index: Int) -> Bool {
+// Each term after the seeds gives a linear equation in the coefficients. Returns none if every
+// coefficient has to be 0.
+fn Shape.equations(self, terms: [Integer], first_index: Int) -> Equations? {
   var equations = Equations {}
   for at in @seeds..terms.size {
     n = first_index + at
     var row = multiples(terms[at], n, @divisor) + multiples(Integer.from_int(-1), n, @constant)
     for back, size in @weights { row.append(multiples(terms[at - back - 1].neg(), n, size)) }
     equations.add(row)
-    if equations.rows.size == @unknowns() { return false }  // Every coefficient has to be 0.
+    if equations.rows.size == @unknowns() { return none }
   }
 
+  equations
+}
+
+// Some solution has a divisor that's never 0, unless the equations force it to be 0 at one of the
+// terms.
+fn Shape.can_fit(self, terms: [Integer], first_index: Int) -> Bool {
+  equations = @equations(terms, first_index) else return false
   for at in @seeds..terms.size {
     var divisor = multiples(Integer.from_int(1), first_index + at, @divisor)
     divisor.grow_to(@unknowns(), Integer.from_int(0))
@@ -99,6 +126,19 @@ fn Shape.can_fit(self, terms: [Integer], first_index: Int) -> Bool {
   }
 
   true
+}
+
+// Whether there's one solution and its multiples, and it has the shape's whole order and degree.
+fn Shape.is_determined(self, terms: [Integer], first_index: Int) -> Bool {
+  equations = @equations(terms, first_index) else return false
+  used = List.filled_by(@unknowns(), at => at).filter(at => {
+    alone = List.filled_by(@unknowns(), other => Integer.from_int(if other == at { 1 } else { 0 }))
+    equations.reduce(alone).any(entry => not entry.is_zero())
+  })
+
+  equations.rows.size == @unknowns() - 1
+    and used.any(at => at / @divisor == @weights.size)
+    and used.any(at => at % @divisor == @divisor - 1)
 }
 
 // factor, factor * n, factor * n^2 and so on.

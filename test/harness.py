@@ -16,7 +16,7 @@ from notebook import investigate
 ADDRESS = ("127.0.0.1", int(os.environ["PORT"]))
 
 # In the order of README.md's table, which breaks ties.
-METHODS = ["polynomial", "recurrence", "term_ratio", "rational_function", "interleaving"]
+METHODS = ["polynomial", "recurrence", "term_ratio", "rational_function", "interleaving", "holonomic"]
 
 LARGEST_TERM = 10**1000 - 1
 
@@ -36,6 +36,11 @@ def server():
         process.kill()
 
 
+def stride_and_offset(left):
+    stride, offset = re.fullmatch(r"a\((?:(\d+)\*)?n(?:\+(\d+))?\)", left).groups()
+    return int(stride or 1), int(offset or 0)
+
+
 def read_formula(text):
     """Returns a function from an index and the known terms to the integer that `text` gives there."""
     seeds, rules = {}, []
@@ -44,9 +49,8 @@ def read_formula(text):
         if seed := re.fullmatch(r"a\((\d+)\)", left):
             seeds[int(seed[1])] = int(right)
         else:
-            stride, offset = re.fullmatch(r"a\((?:(\d+)\*)?n(?:\+(\d+))?\)", left).groups()
             exact = re.sub(r"\d+", r"F(\g<0>)", right).replace("^", "**")
-            rules.append((int(stride or 1), int(offset or 0), compile(exact, "formula", "eval")))
+            rules.append((*stride_and_offset(left), compile(exact, "formula", "eval")))
 
     def value(index, known):
         if index in seeds:
@@ -70,19 +74,56 @@ def degree(text):
     return max((int(power or 1) for power in re.findall(r"n(?:\^(\d+))?", text)), default=0)
 
 
-def method_and_size(text):
-    """Works out from a printed formula alone which method it belongs to, and how many numbers it has."""
-    if "; " in text:
-        return "interleaving", sum(method_and_size(strand)[1] for strand in text.split("; "))
+def rank(rows):
+    """The rank modulo a large prime, which is never more than the true one."""
+    prime, pivots = 2**127 - 1, []
+    for row in rows:
+        for at, pivot in pivots:
+            multiple = row[at] % prime
+            row = [entry - multiple * other for entry, other in zip(row, pivot)]
+        at = next((at for at, entry in enumerate(row) if entry % prime), None)
+        if at is not None:
+            inverse = pow(row[at], -1, prime)
+            pivots.append((at, [entry * inverse % prime for entry in row]))
+    return len(pivots)
 
+
+def strand_sizes(text, known):
+    """Returns a printed strand's size by each method whose rules allow it, since two may print the same."""
     *seeds, equation = text.split(", ")
-    top, _, bottom = re.sub(r"a\(.*?\)", "a", equation.split(" = ")[1]).partition("/")
+    left, right = equation.split(" = ")
+    top, _, bottom = re.sub(r"a\(.*?\)", "a", right).partition("/")
     coefficients = degree(top) + 1 + degree(bottom)
     if not seeds:
-        return "rational_function" if degree(bottom) else "polynomial", coefficients
-    if coefficients > 1:
-        return "term_ratio", len(seeds) + coefficients
-    return "recurrence", 2 * len(seeds)  # Each seed has a weight, which isn't printed if it's 0.
+        return {"rational_function" if degree(bottom) else "polynomial": coefficients}
+
+    stride, offset = stride_and_offset(left)
+    shifts = re.findall(r"a\((?:\d+\*)?n(-\d+)\)", right)
+    k = max(((offset - int(shift)) // stride for shift in shifts), default=0)
+    d, s = max(degree(top), degree(bottom)), len(seeds)
+
+    sizes = {}
+    if d == 0:
+        sizes["recurrence"] = 2 * s  # Each seed has a weight, which isn't printed if it's 0.
+    elif k == 1 and all(seed.endswith(" = 0") for seed in seeds[:-1]):
+        sizes["term_ratio"] = s + coefficients
+
+    later = [index for index in known if index % stride == offset][s:]
+    size = s + (k + 1) * (d + 1) - 1
+    is_allowed = 1 <= k <= 10 and d <= 10 and k <= s <= k + 3 and not (s == k and (k == 1 or d == 0))
+    if is_allowed and size + 2 <= s + sum(known[index] != 0 for index in later):
+        columns = [(back, power) for back in range(k + 1) for power in range(d + 1)]
+        rows = [[(at // stride) ** power * known[at - back * stride] for back, power in columns] for at in later]
+        if rank(rows) == len(columns) - 1:
+            sizes["holonomic"] = size
+    return sizes
+
+
+def sizes(text, known):
+    """Works out from a printed formula and the terms which methods could guess it, and at what size."""
+    strands = [strand_sizes(strand, known) for strand in text.split("; ")]
+    assert all(strands), text
+    return {"interleaving": sum(min(each.values()) for each in strands)} if len(strands) > 1 else strands[0]
 
 
 def audited_call(term, count, first=0, tests=1, explore=0):
@@ -119,9 +160,9 @@ def audited_call(term, count, first=0, tests=1, explore=0):
 
         if kind == "guess":
             id, method, formula = line.split(" ", 3)[1:]
-            value, (form, size) = read_formula(formula), method_and_size(formula)
+            value, size = read_formula(formula), sizes(formula, known).get(method)
             assert all(value(n, known) == known[n] for n in known), line
-            assert form == method and size < len(known), line
+            assert size is not None and size < len(known), line
             assert id not in used_ids and all(each.method != method for each in standing.values()), lines
             used_ids.add(id)
             tested_at = len(known) + tests * (formula.count(";") + 1)

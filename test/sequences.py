@@ -4,7 +4,7 @@ import random
 from concurrent.futures import ThreadPoolExecutor
 from math import comb, factorial, prod
 
-from harness import LARGEST_TERM, METHODS, audited_call, method_and_size, server
+from harness import LARGEST_TERM, METHODS, audited_call, server, sizes
 
 
 def fibonacci(n):
@@ -24,8 +24,12 @@ KNOWN = [
     ("term_ratio", lambda n: (-1) ** n * factorial(3 * n) // factorial(n) ** 3),
     ("rational_function", lambda n: factorial(60) * n // (n + 3)),
     ("interleaving", lambda n: 3 * n + 1 if n % 2 else n // 2),
-    ("interleaving", lambda n: comb(n, n // 2)),
+    ("interleaving", lambda n: comb(n, n // 2) if n % 2 else factorial(n // 2)),
     ("interleaving", lambda n: [7, n, 2**n][n % 3]),
+    ("holonomic", lambda n: comb(n, n // 2)),
+    ("holonomic", lambda n: sum(comb(n, 2 * k) * comb(2 * k, k) // (k + 1) for k in range(n + 1))),
+    ("holonomic", lambda n: sum((-1) ** k * factorial(n) // factorial(k) for k in range(n + 1))),
+    ("holonomic", lambda n: sum(comb(n, k) * comb(n + k, k) for k in range(n + 1))),
 ]
 
 
@@ -100,13 +104,15 @@ def check_near_limit(seed):
 
 
 # The audit counts sizes as README.md's table does.
+derangements = dict(enumerate([1, 0, 1, 2, 9, 44, 265, 1854, 14833]))
 assert [
-    method_and_size("a(n) = (n^2 + n)/2"),
-    method_and_size("a(0) = 0, a(1) = 1, a(n) = a(n-1) + a(n-2)"),
-    method_and_size("a(0) = 1, a(n) = (4*n - 2)*a(n-1)/(n + 1)"),
-    method_and_size("a(n) = 60*n/(n + 1)"),
-    method_and_size("a(2*n) = n; a(1) = 1, a(2*n+1) = 2*a(2*n-1)"),
-] == list(zip(METHODS, [3, 4, 4, 3, 4]))
+    sizes("a(n) = (n^2 + n)/2", {}),
+    sizes("a(0) = 0, a(1) = 1, a(n) = a(n-1) + a(n-2)", {}),
+    sizes("a(0) = 1, a(n) = (4*n - 2)*a(n-1)/(n + 1)", {}),
+    sizes("a(n) = 60*n/(n + 1)", {}),
+    sizes("a(2*n) = n; a(1) = 1, a(2*n+1) = 2*a(2*n-1)", {}),
+    sizes("a(0) = 1, a(1) = 0, a(n) = (n - 1)*a(n-1) + (n - 1)*a(n-2)", derangements),
+] == [{method: size} for method, size in zip(METHODS, [3, 4, 4, 3, 4, 7])]
 
 with server(), ThreadPoolExecutor(8) as pool:
     list(pool.map(check_known, [(case, first) for case in KNOWN for first in (0, 1, 7)]))
