@@ -319,7 +319,7 @@ test "the methods agree with a plain search on any sequence of small terms" (
 }
 
 // A holonomic rule whose first `count` terms are integers, in the same way as `hidden_term_ratio`.
-fn hidden_holonomic(weights: [Few], divisor: Few, first_index: Index, count: Int) -> Rule {
+fn hidden_holonomic(weights: [Few], divisor: Few, first_index: Size, count: Int) -> Rule {
   positive = integers(divisor.map(coefficient => coefficient.abs() + 1))
   var scale = Integer.from_int(1)
   for n in first_index..first_index + count { scale = scale.mul(polynomial.evaluate(positive, n)) }
@@ -358,6 +358,41 @@ test "the methods agree with a plain search on hidden formulas, even with a term
   var terms = List.filled_by(count, at => strands[at % strands.size][at / strands.size])
   if mistyped is some(nth) and nth <= count { terms[nth - 1] = terms[nth - 1].add_int(1) }
   expect disagreements(terms, first_index) == []
+}
+
+type Weights = List<Few> where 1 <= it.size <= 3
+type Irregular = List<Tiny> where it.size <= 4
+type LongerCount = Int where 6 <= it <= 24
+
+// Whether the coefficients have no common factor, and the divisor's leading one is positive.
+fn is_in_lowest_terms(rule: Rule) -> Bool {
+  var common = big.Nat.zero()
+  for coefficient in rule.divisor + rule.weights.join([]) {
+    common = common.gcd(coefficient.magnitude)
+  }
+
+  common.to_u64() == 1 and rule.divisor.last_where(each => not each.is_zero())?.sign() == 1
+}
+
+test "the holonomic method agrees with a plain search on longer terms that start irregularly" (
+  weights: Weights,
+  divisor: Few,
+  irregular: Irregular,
+  count: LongerCount,
+  mistyped: LongerCount?,
+  first_index: Index,
+) {
+  start = first_index + irregular.size
+  var terms = integers(irregular)
+    + terms_of(plain(hidden_holonomic(weights, divisor, start, count), start), count)
+  if mistyped is some(nth) and nth <= count { terms[nth - 1] = terms[nth - 1].add_int(1) }
+
+  guess = Method.holonomic.fit(terms, first_index)
+  expect guess.map(each => each.strands.map(rule => shape_of(rule)))
+    == plain_search.smallest(:holonomic, terms, first_index)
+  if guess is some(formula) {
+    expect formula.fits(terms) and is_in_lowest_terms(formula.strands[0])
+  }
 }
 
 // Returns the methods that give up although a plain search finds no formula for them.

@@ -91,6 +91,29 @@ def check_hidden(seed):
     return audited_call(terms.get, 7 * stride, first)[0]
 
 
+def check_holonomic(seed):
+    """A drawn recurrence with an irregular start is explored for, alone or as a strand, and predicts truly."""
+    rng = random.Random(seed)
+    first, stride, count = rng.choice([0, 1, 5, 999_999]), rng.choice([1, 1, 2]), 45
+
+    def drawn():
+        coefficients = rng.choices([-12, -2, -1, 0, 1, 1, 3, 10**9], k=rng.randint(1, 3))
+        return [sum(c * n**power for power, c in enumerate(coefficients)) for n in range(count)]
+
+    bottom, weights = drawn(), [drawn() for _ in range(rng.randint(1, 3))]
+    while 0 in bottom:
+        bottom = drawn()
+    strand = [prod(bottom) * rng.randint(-9, 9) for _ in range(len(weights) + rng.randint(0, 3))]
+    for n in range(len(strand), count):
+        strand.append(sum(weight[n] * strand[n - 1 - back] for back, weight in enumerate(weights)) // bottom[n])
+
+    values = [term for n in range(count) for term in [strand[n], n][:stride]]
+    terms = {n: value for n, value in enumerate(values, first)}
+    answer, predictions = audited_call(terms.get, 8 * stride, first, 4, 50)
+    assert answer and all(terms[n] == value for n, value in predictions.items()), (seed, answer)
+    return answer
+
+
 def check_near_limit(seed):
     """Scales a sequence so that its terms run out of digits at the end of the opening, or soon after."""
     rng = random.Random(seed)
@@ -128,6 +151,9 @@ with server(), ThreadPoolExecutor(8) as pool:
 
     answers = set(pool.map(check_hidden, range(300)))
     assert answers == {f"tested {method}" for method in METHODS}, answers
+
+    answers = set(pool.map(check_holonomic, range(200)))
+    assert {"tested holonomic", "tested interleaving"} <= answers, answers
 
     answers = set(pool.map(check_near_limit, range(300)))
     assert {"tested polynomial", "untested polynomial", "untested term_ratio"} <= answers, answers
