@@ -15,6 +15,9 @@ const largest_prime = 134_217_689
 // at those counts.
 const max_primes = 512
 
+// Finding these at run time would take longer than the eliminations of a short strand do.
+const leading_primes: List<Int> = largest_primes(max_primes)
+
 // A drawn prime is unlucky for about one table in a million.
 const trial_prime_count = 3
 
@@ -30,7 +33,7 @@ pub data Table { terms: [Integer], first_index: Size, first_row: Size, columns: 
 // Returns coefficients for the fewest leading columns that can be made to cancel in every row, or
 // none if the columns are independent. They have no common factor, and the last is positive.
 pub fn Table.first_relation(self) -> List<Integer>? {
-  var prime = largest_prime, lift = Lift.new(0)
+  var prime = largest_prime, tried_count = 0, lift = Lift.new(0)
   while lift.prime_count < max_primes {
     residues = try @first_relation_modulo(prime)
 
@@ -44,7 +47,8 @@ pub fn Table.first_relation(self) -> List<Integer>? {
       }
     }
 
-    prime = previous_prime(prime)
+    tried_count += 1
+    prime = leading_primes.get(tried_count) else previous_prime(prime)
   }
 
   fail TooLarge { column_count: lift.residues.size }
@@ -203,6 +207,12 @@ fn power_modulo(base: Int, exponent: Int, prime: Int) -> Int {
 }
 
 fn inverse_modulo(value: Int, prime: Int) -> Int { power_modulo(value, prime - 2, prime) }
+
+fn largest_primes(count: Size) -> List<Int> {
+  var primes: List<Int> = [largest_prime]
+  while primes.size < count { primes.push(previous_prime(primes[primes.size - 1])) }
+  primes
+}
 
 fn previous_prime(odd: Int) -> Int {
   var candidate = odd - 2

@@ -39,6 +39,13 @@ test "coefficients may have 2,000 digits, and far larger ones are reported" {
   expect ratio_of([first, second.shl(400)]) fails TooLarge { column_count: 2 }
 }
 
+test "unlucky primes don't use up the room for large coefficients" {
+  var first = Integer.from_int(10).pow(1900)
+  for prime in leading_primes[..8] { first = first.mul_int(prime) }
+  second = first.add_int(1)
+  expect ratio_of([first, second]) == [second.neg(), first]
+}
+
 // Whether there's just one x * a(n) + y * a(n-1) + z * a(n-2) = 0, and its x isn't 0.
 fn has_sole_recurrence(values: [Int], primes: [Int]) -> Bool {
   columns = List.filled_by(3, back => Column { power: 0, back })
