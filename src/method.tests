@@ -417,3 +417,17 @@ test "a method only gives up if it has a formula, for any short pattern of zeros
 
   expect false_alarms(terms[..each(1..=terms.size)], 0) == []
 }
+
+// A polynomial obeys many equations with large coefficients, and the terms determine few of them.
+test "the holonomic method gives up on a large polynomial just when it has a formula" {
+  set_time_limit(120s)
+  coefficients = [2, 3, 5, 7, 11, 13].map(base => Integer.from_int(base).pow(890))
+  var terms = List.filled_by(each(11..=13), n => polynomial.evaluate(coefficients, n))
+  if each(false, true) { terms[terms.size - 1] = terms[terms.size - 1].add_int(1) }
+
+  if plain_search.smallest(:holonomic, terms, 0) is none {
+    expect Method.holonomic.fit(terms, 0) is none
+  } else {
+    expect Method.holonomic.fit(terms, 0) fails TooLarge { .. }
+  }
+}

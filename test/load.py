@@ -15,6 +15,11 @@ weights = [rng.randint(1, 9) for _ in range(49)]
 recurrent = [rng.randrange(10**900) for _ in weights]
 while len(recurrent) < 101:
     recurrent.append(sum(weight * recurrent[-1 - back] for back, weight in enumerate(weights)))
+holonomic = [rng.randrange(10**500) for _ in range(10)]
+for n in range(FIRST + 10, FIRST + 101):
+    last_weight = sum(c * n**power for power, c in enumerate(weights[:8]))
+    holonomic.append(sum(holonomic[-9:]) + last_weight * holonomic[-10])
+more_noise = noise + [rng.randrange(10**999, 10**1000) for _ in range(50)]
 
 # Each has 100 terms of up to 1,000 digits, and the formulas are the largest that those can show.
 LARGEST = [
@@ -22,6 +27,7 @@ LARGEST = [
     ("tested polynomial", lambda n: sum(d * comb(n - FIRST, j) for j, d in enumerate(differences))),
     ("tested recurrence", lambda n: recurrent[n - FIRST]),
     ("tested interleaving", lambda n: noise[n % 50]),
+    ("tested holonomic", lambda n: holonomic[n - FIRST]),
 ]
 
 
@@ -33,12 +39,15 @@ def call_waiting_for_a_term():
     return call, lines
 
 
-with server(), ThreadPoolExecutor(len(LARGEST)) as pool:
+with server(), ThreadPoolExecutor(len(LARGEST) + 1) as pool:
     waiting = [call_waiting_for_a_term() for _ in range(500)]
 
+    # Exploring takes a call to 150 terms, which is enough to try every holonomic shape.
+    exploring = pool.submit(audited_call, lambda n: more_noise[n - FIRST], 100, FIRST, explore=50)
     searches = [pool.submit(audited_call, term, 100, FIRST) for _, term in LARGEST]
     assert audited_call(lambda n: n * n, 12)[0] == "tested polynomial"
     assert [search.result()[0] for search in searches] == [answer for answer, _ in LARGEST]
+    assert exploring.result() == (None, {})
 
     # Closing the sending side is a stop, and a term that it cuts short is never used.
     call, lines = waiting.pop()
