@@ -87,6 +87,18 @@ fn converse(edit connection: Connection) {
     last Inquiry.next_index(asking) returned index and expects_allowed_term(asking)
   }
 
+  // With no guess, a term is only asked for if the notebook allowed one more. Each term that was
+  // asked for before has been recorded, and so counted.
+  claim before reply.need(index) {
+    last request.parse_opening returned opening
+      and last Inquiry.next_index(asking) returned index
+      and (not asking.standing.is_empty() or asking.explored_count < opening.explore_limit)
+  }
+
+  claim before reply.need(_) {
+    after reply.need returned _ { reply.record_term called }
+  }
+
   // The wait for a term has no time limit.
   claim before Connection.read_line(reading, _) {
     if reply.need called { reading.idle_timeout == forever }
@@ -100,16 +112,10 @@ fn converse(edit connection: Connection) {
   connection.idle_timeout = forever
 
   search(edit connection, edit inquiry)
-  var explored_count = 0
   for _ in 0..max_asked_terms {
     invariant has_caught_up()
 
-    if inquiry.standing.is_empty() and explored_count < opening.explore_limit {
-      explored_count += 1
-    } else if not should_ask(inquiry) {
-      break
-    }
-
+    if not should_ask(inquiry, opening.explore_limit) { break }
     :term(term) = ask(edit connection, inquiry.next_index()) else break
     connection.send(reply.record_term(edit inquiry, term))
     connection.mark_idle()
@@ -160,11 +166,16 @@ fn search(edit connection: Connection, edit inquiry: Inquiry) {
 }
 
 // A term is costly, so one that would be refused if the simplest guess is right isn't asked for.
-fn should_ask(inquiry: Inquiry) -> Bool {
-  claim result == (inquiry.needs_term() and expects_allowed_term(inquiry))
+fn should_ask(inquiry: Inquiry, explore_limit: Size) -> Bool {
+  claim result
+    == if inquiry.standing.is_empty() {
+      inquiry.explored_count < explore_limit
+    } else {
+      inquiry.needs_term() and expects_allowed_term(inquiry)
+    }
 
+  best = inquiry.simplest() else return inquiry.explored_count < explore_limit
   if not inquiry.needs_term() { return false }
-  best = inquiry.simplest() else return false
   expected = best.formula.next(inquiry.terms) else return true
   request.is_allowed_term(expected)
 }

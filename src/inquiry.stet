@@ -19,6 +19,8 @@ pub type Inquiry {
   pub readonly required_tests: Size,
   pub readonly terms: List<Integer>,
   pub readonly standing: List<Guess> = [],
+  // How many fresh terms arrived while no guess stood.
+  pub readonly explored_count: Int = 0,
   last_id: Int = 0,
 } where required_tests >= 1
   // Every standing guess reproduces all the supplied terms.
@@ -33,6 +35,12 @@ pub type Inquiry {
     @first_index == old @first_index and @required_tests == old @required_tests
   }
 
+  // Every term that arrives with no guess is counted, and nothing else changes the count.
+  claim every method {
+    @explored_count - old @explored_count
+      == if (old @standing).is_empty() { @terms.size - (old @terms).size } else { 0 }
+  }
+
   // A line names a guess by its id, so no two share one.
   claim every later in 0..@standing.size {
     every earlier in 0..later { @standing[earlier].id < @standing[later].id }
@@ -41,7 +49,7 @@ pub type Inquiry {
 pub fn Inquiry.new(first_index: Size, required_tests: Size, take terms: List<Integer>) -> Inquiry {
   require required_tests >= 1
   claim result.first_index == first_index and result.required_tests == required_tests
-  claim result.terms == terms and result.standing.is_empty()
+  claim result.terms == terms and result.standing.is_empty() and result.explored_count == 0
 
   Inquiry { first_index, required_tests, terms }
 }
@@ -73,6 +81,8 @@ pub fn Inquiry.add_term(edit self, take term: Integer) -> List<Guess> {
   claim @terms == old @terms + [term]
   claim @standing == (old @standing).filter(guess => guess.formula.gives(old @terms, term.value()))
   claim result == (old @standing).filter(guess => not guess.formula.gives(old @terms, term.value()))
+
+  if @standing.is_empty() { @explored_count += 1 }
 
   var kept = List<Guess>(), refuted = List<Guess>()
   for guess in @standing {
