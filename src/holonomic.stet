@@ -33,6 +33,12 @@ fn all_shapes() -> List<Shape> {
 // Returns the simplest rule that the terms determine with two to spare, unless that's a recurrence
 // or a term ratio.
 pub fn fit(terms: [Integer], first_index: Size) -> Rule? {
+  claim if succeeds and result is some(rule) {
+    rule.seeds.size <= terms.size
+      and rule.size() + 2
+        <= rule.seeds.size + terms[rule.seeds.size..].count(term => term.value() != 0)
+  }
+
   candidates = shapes.filter(shape => shape.has_terms_to_spare(terms))
   if candidates.is_empty() { return none }
 
