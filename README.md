@@ -147,6 +147,12 @@ Proved, in src/formula.stet and src/inquiry.stet:
   table, are only tested.
 - Predictions follow from the formula, and only stop early where it gives no integer, however large.
 
+Proved, in src/holonomic.stet:
+
+- A holonomic formula has two terms to spare among those that the method was given, without counting
+  zeros after its starting terms. Counting its size, and that a strand is given just its own terms, are
+  only tested.
+
 Proved, in src/reply.stet and src/call.stet:
 
 - A fresh term's lines are a `retract` for each guess that missed it, and a `tested` for each that has
@@ -158,6 +164,8 @@ Proved, in src/reply.stet and src/call.stet:
   returns, and don't show that the call has just one copy of its state.
 - The server never asks for a term that the simplest survivor predicts to have more than 1,000 digits.
   That it accepts every term of up to 1,000 is only tested.
+- The server never asks for more than M terms while no guess stands, where M is the `explore` that the
+  parser returned. That it goes on asking until M is used up is only tested.
 - The server sets no time limit on the wait for a term. The compiler checks that a call uses only the
   network, the clock and tasks, so calls share no terms or guesses.
 - A call tells the listener that its lines are whole before it searches or waits for a term, so that a
@@ -170,12 +178,17 @@ Only tested:
 - That each method finds its smallest formula. src/plain_search.tests tries every shape of formula in
   exact integers, and the methods have to agree with it on every sequence of up to seven terms from -1,
   0 and 1, and on drawn ones of up to 14. Drawn formulas of each kind are also hidden and expected
-  back. Longer searches only have examples.
+  back. The holonomic method is also compared on drawn formulas with irregular starts, of up to 28
+  terms. Longer searches only have examples.
+- That the terms determine a holonomic formula. The plain search requires it, and the audit below checks
+  it for each such guess and strand. The method rules shapes out modulo three primes, which it draws by
+  a hash of the terms. If all three were unlucky it could miss a formula, or take a larger one, but never
+  one that breaks its rules.
 - That a method only gives up if it has a formula. The same search has to find one, on every repeating
   pattern of up to four zeros and large terms. The two ratios never give up on those, and only have
-  examples.
+  examples. The holonomic method is also held to the search on a polynomial with large coefficients.
 - That the notebook's lines are read correctly, that a printed formula is the one that was checked, and
-  that terms are asked for when they should be. test/harness.py audits every line of over 2,600 calls.
+  that terms are asked for when they should be. test/harness.py audits every line of over 3,400 calls.
   It evaluates the printed formulas with Python's fractions, counts their sizes from their text, and
   checks that the answer is the simplest one standing.
 - That thousands separators are refused. src/request.tests draws rows of grouped numbers, and checks the
@@ -185,7 +198,7 @@ Only tested:
 - That a shutdown ends each call with an error, even during a search before or after a fresh term
   (test/shutdown.py).
 
-A search takes a few milliseconds for a dozen terms, and a second or two at the limits. Searches share
+A search takes a few milliseconds for a dozen terms, and up to a few seconds at the limits. Searches share
 the processors, so dozens of the largest at once can hold up a small one for a few seconds.
 
 ## The code
