@@ -1,9 +1,16 @@
 # Notes
 
+## Open question
+
+- May `reuse` count the term to spare that a formula needed to be guessed at all? For now it doesn't,
+  since that term helped to choose the formula, and rule 2 outranks the option. If it did, `reuse=1`
+  would make nearly every guess tested at once. So `sequence reuse=1 1 2 3` still gets `need 3`.
+
 ## Rules that must always hold
 
 1. Every standing guess reproduces every term that I supplied, exactly.
-2. A formula is called tested only after it predicted a term that wasn't used to fit it.
+2. A formula is called tested only after it predicted a term that wasn't used to fit it. So my opening's
+   last terms only test a guess if its method makes that same guess without them.
 3. A guess is retracted when it gets a term wrong, and only then.
 4. The answer is the simplest guess still standing, and its predictions follow from its formula.
 5. Waiting for one sequence's next term never delays another sequence, and I may take as long as I
@@ -15,6 +22,8 @@
 9. The server never asks for more than M terms while it has no guess, where M is my `explore` option.
 10. A holonomic formula, alone or as a strand, is only guessed if my terms determine it with two to
     spare. Every rule above holds for it too.
+11. The `reuse` option never changes which guesses an opening gets.
+12. I'm never asked for more terms with `reuse` than I would be without it.
 
 ## Other rules that a user would notice
 
@@ -23,6 +32,9 @@
 - Two methods may each guess the same sequence, in different forms or in the same words.
 - A method whose guess stands doesn't race again, even if a fresh term would allow it a smaller formula.
 - The server only asks for a term once every method in the race has finished.
+- The `tested` lines that come from reused terms follow all of the opening's guesses, in order of id.
+- A method that gives up on a shortened opening sends no `gave_up`. It just hasn't made the guess from
+  those terms.
 - A method that gave up has no guess, so the server still explores, and the method may give up again
   after each term.
 - With no guess, the server can't tell how long the next term is. If it has over 1,000 digits, sending
