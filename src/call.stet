@@ -6,6 +6,7 @@ import server/listener { Connection }
 import ./inquiry { Inquiry }
 import ./method { Method }
 import ./race
+import ./refit
 import ./reply
 import ./request
 
@@ -35,6 +36,7 @@ spec fn is_reply(bytes: [u8]) -> Bool {
     or (last reply.gave_up returned line and line == bytes)
     or (last reply.need returned line and line == bytes)
     or (last reply.record_term returned lines and lines == bytes)
+    or (last reply.record_reuse returned line and line == bytes)
     or (last reply.conclusion returned lines and lines == bytes)
 }
 
@@ -112,6 +114,10 @@ fn converse(edit connection: Connection) {
   connection.idle_timeout = forever
 
   search(edit connection, edit inquiry)
+  reuse_terms(edit connection, edit inquiry, opening.reuse_limit) catch race.Interrupted {} {
+    fail listener.EndReason.draining
+  }
+
   for _ in 0..max_asked_terms {
     invariant has_caught_up()
 
@@ -162,6 +168,18 @@ fn search(edit connection: Connection, edit inquiry: Inquiry) {
     connection.mark_idle()
   }) catch race.Interrupted {} {
     fail listener.EndReason.draining
+  }
+}
+
+// Lets the last terms test each guess that its method also makes without them.
+fn reuse_terms(edit connection: Connection, edit inquiry: Inquiry, reuse_limit: Size) {
+  for at in 0..inquiry.standing.size {
+    guess = inquiry.standing[at]
+    fitted_count =
+      refit.fewest_terms(guess.method, guess.formula, inquiry.terms, reuse_limit) else continue
+    connection.send(reply.record_reuse(edit inquiry, at, fitted_count))
+    connection.flush()
+    connection.mark_idle()
   }
 }
 

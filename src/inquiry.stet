@@ -9,13 +9,13 @@ pub type Guess {
   pub readonly id: Int,
   pub readonly method: Method,
   pub readonly formula: Formula,
-  // How many terms were known when the guess was made. It can't have been fitted to later ones.
+  // The method made this guess from just this many terms, so the later ones are tests.
   pub readonly fitted_count: Size,
 }
 
 pub type Inquiry {
   pub readonly first_index: Size,
-  // How many fresh terms each strand of a formula has to predict.
+  // How many terms each strand of a formula has to predict.
   pub readonly required_tests: Size,
   pub readonly terms: List<Integer>,
   pub readonly standing: List<Guess> = [],
@@ -76,6 +76,13 @@ pub fn Inquiry.propose(edit self, method: Method, take formula: Formula) -> Gues
   guess
 }
 
+// Records that a standing guess was also made from fewer terms, so that the rest count as tests.
+pub fn Inquiry.backdate(edit self, at: Size, fitted_count: Size) {
+  require at < @standing.size, fitted_count < @standing[at].fitted_count
+
+  @standing[at].fitted_count = fitted_count
+}
+
 // Records the next term, and returns the guesses that it refutes, which no longer stand.
 pub fn Inquiry.add_term(edit self, take term: Integer) -> List<Guess> {
   claim @terms == old @terms + [term]
@@ -94,7 +101,8 @@ pub fn Inquiry.add_term(edit self, take term: Integer) -> List<Guess> {
   refuted
 }
 
-// How many of one strand's terms arrived after the guess was made, and were as it predicted.
+// How many of one strand's terms came after those that the guess was fitted to, and were as it
+// predicted.
 spec fn Inquiry.passed_tests(self, guess: Guess, strand: Int) -> Int {
   range_list(guess.fitted_count, @terms.size).count(at => {
     (@first_index + at) % guess.formula.strands.size == strand
@@ -108,13 +116,13 @@ pub spec fn Inquiry.has_passed(self, guess: Guess) -> Bool {
   every strand in 0..guess.formula.strands.size { @passed_tests(guess, strand) >= @required_tests }
 }
 
-// A fresh term only tests its own strand, so an interleaving needs more of them.
+// A term only tests its own strand, so an interleaving needs more of them.
 pub fn Inquiry.is_tested(self, guess: Guess) -> Bool {
   claim if @standing.has(guess) { result == @has_passed(guess) } by {
     strands_share_terms(self, guess)
   }
 
-  // A guess that's called tested has predicted a term that came after it was made.
+  // A guess that's called tested has predicted a term that it wasn't fitted to.
   claim if result and @standing.has(guess) {
     guess.fitted_count < @terms.size
       and guess.formula.gives(@terms[..guess.fitted_count], @terms[guess.fitted_count].value())

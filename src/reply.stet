@@ -61,6 +61,14 @@ pub fn record_term(edit inquiry: Inquiry, take term: Integer) -> Text {
   text
 }
 
+// Counts the terms from `fitted_count` on as tests of one guess, and says so if that's all it
+// needs.
+pub fn record_reuse(edit inquiry: Inquiry, at: Size, fitted_count: Size) -> Text {
+  inquiry.backdate(at, fitted_count)
+  backdated = inquiry.standing[at]
+  if inquiry.is_tested(backdated) { "tested {backdated.id}\n" } else { "" }
+}
+
 // Takes back a guess that missed the term after `earlier`.
 fn retraction(refuted: Guess, earlier: [Integer]) -> Text {
   claim match refuted.formula.next(earlier) {

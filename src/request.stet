@@ -6,6 +6,7 @@ const max_digits = 1000
 const max_first_index = 1_000_000
 const max_tests = 20
 const max_explore = 50
+const max_reuse = 50
 
 // This leaves room for each term's sign and separator, and for the options.
 pub const max_line_size = max_opening_terms * (max_digits + 4) + 256
@@ -18,6 +19,8 @@ pub data Opening {
   required_tests: Size = 1,
   // How many terms may be asked for while no guess stands, in the whole call.
   explore_limit: Size = 0,
+  // How many of the last terms may count as tests.
+  reuse_limit: Size = 0,
   terms: List<Integer> = [],
 }
 
@@ -40,6 +43,7 @@ pub fn parse_opening(line: [u8]) -> Opening {
       ("tests", some(value)) => opening.required_tests = parse_option("tests", value, 1, max_tests)
       ("explore", some(value)) =>
         opening.explore_limit = parse_option("explore", value, 0, max_explore)
+      ("reuse", some(value)) => opening.reuse_limit = parse_option("reuse", value, 0, max_reuse)
       else => fail BadLine { reason: "unknown option" }
     }
   }

@@ -18,6 +18,15 @@ test "explore is 0 unless the notebook gives a number up to 50" {
   ) fails BadLine { reason: "explore must be 0 to 50" }
 }
 
+test "reuse is 0 unless the notebook gives a number up to 50" {
+  expect parse_opening("sequence 7").reuse_limit == 0
+  limit = each(0, 1, 50)
+  expect parse_opening("sequence reuse={limit} 7").reuse_limit == limit
+  expect parse_opening(
+    "sequence reuse={each("51", "-1", "", "two", "1.5", "9".repeat(30))} 7"
+  ) fails BadLine { reason: "reuse must be 0 to 50" }
+}
+
 test "a malformed opening is refused" {
   line = each(
     "",
@@ -37,7 +46,8 @@ test "a malformed opening is refused" {
 }
 
 test "the largest opening fits in a line, and a larger one is refused" {
-  largest = "sequence from=1000000 tests=20 explore=50" + ", -{"9".repeat(1000)}".repeat(100)
+  largest =
+    "sequence from=1000000 tests=20 explore=50 reuse=50" + ", -{"9".repeat(1000)}".repeat(100)
   expect largest.size <= max_line_size
   expect parse_opening(largest).terms.size == 100
   expect parse_opening("sequence" + " 1".repeat(101)) fails BadLine { .. }
