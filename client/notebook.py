@@ -4,13 +4,15 @@ import sys
 from math import comb
 
 
-def investigate(term, count, first=0, tests=1, address=("127.0.0.1", 9000), explore=0):
+def investigate(term, count, first=0, tests=1, address=("127.0.0.1", 9000), explore=0, reuse=0):
     """Sends `count` terms from term(first) on, and yields each line that the server sends.
 
     When the server needs another term, this calls `term` again. It may return None to stop there.
     The server may ask for up to `explore` terms while it has no guess.
+    Up to `reuse` of the last terms that are sent may count as tests, for a guess that didn't need them.
     """
     options = f"from={first} tests={tests}" + (f" explore={explore}" if explore else "")
+    options += f" reuse={reuse}" if reuse else ""
     opening = " ".join(str(term(n)) for n in range(first, first + count))
     with socket.create_connection(address) as call, call.makefile() as lines:
         call.sendall(f"sequence {options} {opening}\n".encode())

@@ -1,5 +1,6 @@
 """Starts the built server, and audits what it says using only the lines that it sent."""
 import contextlib
+import functools
 import os
 import re
 import subprocess
@@ -126,15 +127,30 @@ def sizes(text, known):
     return {"interleaving": sum(min(each.values()) for each in strands)} if len(strands) > 1 else strands[0]
 
 
-def audited_call(term, count, first=0, tests=1, explore=0):
+def opening_guesses(term, count, first, reuse=0):
+    """Returns the method and formula of each guess that an opening gets, and then stops the call."""
+    lines = investigate(lambda n: term(n) if n < first + count else None, count, first, 1, ADDRESS, reuse=reuse)
+    return {line.split(" ", 2)[2] for line in lines if line.startswith("guess")}
+
+
+def audited_call(term, count, first=0, tests=1, explore=0, reuse=0):
     """Makes a call and checks each line. Returns the answer's status and method, and its predictions."""
-    lines = list(investigate(term, count, first, tests, ADDRESS, explore))
+    lines = list(investigate(term, count, first, tests, ADDRESS, explore, reuse))
     known = {n: term(n) for n in range(first, first + count)}
     standing, tested, answer, predictions = {}, set(), None, {}
     used_ids, has_stopped, explored = set(), False, 0
 
     def number(word):
         return None if word == "none" else int(word)
+
+    @functools.cache
+    def guessed_from(shorter):
+        return opening_guesses(term, shorter, first)
+
+    def fitted_count(text, size):
+        """A term is only reused if a call that opens without it, and without `reuse`, gets the same guess."""
+        counts = range(max(count - reuse, size + 1), count) if len(known) == count else []
+        return next((shorter for shorter in counts if text in guessed_from(shorter)), len(known))
 
     def simplest():
         return min(standing, key=lambda id: (standing[id].size, METHODS.index(standing[id].method)))
@@ -165,7 +181,7 @@ def audited_call(term, count, first=0, tests=1, explore=0):
             assert size is not None and size < len(known), line
             assert id not in used_ids and all(each.method != method for each in standing.values()), lines
             used_ids.add(id)
-            tested_at = len(known) + tests * (formula.count(";") + 1)
+            tested_at = fitted_count(f"{method} {formula}", size) + tests * (formula.count(";") + 1)
             standing[id] = Guess(f"{method} {formula}", value, method, size, tested_at)
         elif kind == "need":
             index = int(words[0])
@@ -179,7 +195,7 @@ def audited_call(term, count, first=0, tests=1, explore=0):
             assert index == max(known), line
             assert standing.pop(words[0]).value(index, known) == number(words[2]) != known[index], line
         elif kind == "tested":
-            assert len(known) == standing[words[0]].tested_at and words[0] not in tested, line
+            assert len(known) == max(standing[words[0]].tested_at, count) and words[0] not in tested, line
             tested.add(words[0])
         elif kind == "answer":
             assert words[0] == simplest(), lines

@@ -4,7 +4,7 @@ import random
 from concurrent.futures import ThreadPoolExecutor
 from math import comb, factorial, prod
 
-from harness import LARGEST_TERM, METHODS, audited_call, server, sizes
+from harness import ADDRESS, LARGEST_TERM, METHODS, audited_call, investigate, opening_guesses, server, sizes
 
 
 def fibonacci(n):
@@ -126,6 +126,30 @@ def check_near_limit(seed):
     return audited_call(terms.get, count, 0, rng.randint(1, 3))[0]
 
 
+def check_reuse(seed):
+    """Reusing terms leaves an opening's guesses as they are, and never adds to the terms that are asked for."""
+    rng = random.Random(seed)
+    first, stride = rng.choice([0, 1, 5, 999_999]), rng.choice([1, 1, 2, 3])
+
+    def strand():
+        known = list(map(rng.choice(KNOWN)[1], range(24)))
+        return rng.choice([known, hidden_strand(rng, 24), rng.choices([0, 0, 1, 2], k=24)])
+
+    values = [term for turn in zip(*[strand() for _ in range(stride)]) for term in turn]
+    values[rng.randrange(len(values))] += rng.choice([0, 1])
+    term, count = dict(enumerate(values, first)).get, rng.randint(1, 12 * stride)
+    tests, explore, reuse = rng.randint(1, 3), rng.choice([0, 2]), rng.choice([1, 2, 3, 6, 50])
+
+    def need_count(limit):
+        lines = investigate(term, count, first, tests, ADDRESS, explore, limit)
+        return sum(line.startswith("need") for line in lines)
+
+    assert opening_guesses(term, count, first, reuse) == opening_guesses(term, count, first), seed
+    saved = need_count(0) - need_count(reuse)
+    assert saved >= 0, seed
+    return audited_call(term, count, first, tests, explore, reuse)[0], saved > 0
+
+
 # The audit counts sizes as README.md's table does.
 derangements = dict(enumerate([1, 0, 1, 2, 9, 44, 265, 1854, 14833]))
 assert [
@@ -154,6 +178,10 @@ with server(), ThreadPoolExecutor(8) as pool:
 
     answers = set(pool.map(check_holonomic, range(200)))
     assert {"tested holonomic", "tested interleaving"} <= answers, answers
+
+    outcomes = set(pool.map(check_reuse, range(1000)))
+    assert {(f"tested {method}", True) for method in METHODS} <= outcomes, outcomes
+    assert {(None, False), ("tested polynomial", False)} <= outcomes, outcomes
 
     answers = set(pool.map(check_near_limit, range(300)))
     assert {"tested polynomial", "untested polynomial", "untested term_ratio"} <= answers, answers
