@@ -1,3 +1,4 @@
+import tasks
 import ./helpers { integers }
 
 // How many of the last terms the method's guess can do without.
@@ -54,6 +55,13 @@ test "a method that gives up hasn't made the guess" {
 
   expect Method.recurrence.fit(terms, 0) fails TooLarge { .. }
   expect not guesses(:recurrence, helpers.plain(helpers.recurrence([0], [1])), terms)
+}
+
+test "a search that's interrupted says so, and doesn't pass for one that found nothing" {
+  expect tasks.within(1s, () => {
+    _ = tasks.sleep(2s)
+    reusable(:polynomial, [7, 7, 7])
+  }) fails Interrupted {}
 }
 
 type Tiny = Int where -2 <= it <= 2

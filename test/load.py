@@ -5,7 +5,7 @@ import socket
 from concurrent.futures import ThreadPoolExecutor
 from math import comb
 
-from harness import ADDRESS, audited_call, server
+from harness import ADDRESS, audited_call, investigate, server
 
 FIRST = 1_000_000
 rng = random.Random(1)
@@ -39,15 +39,29 @@ def call_waiting_for_a_term():
     return call, lines
 
 
-with server(), ThreadPoolExecutor(len(LARGEST) + 1) as pool:
+def reusing_call():
+    """Four methods explain a polynomial of 48 coefficients, but only one has 20 terms left for tests."""
+    def term(n):
+        return sum(d * comb(n - FIRST, j) for j, d in enumerate(differences[:48]))
+
+    lines = [line.split() for line in investigate(term, 100, FIRST, 20, ADDRESS, reuse=50)]
+    assert all(words[0] != "need" for words in lines)
+    methods = {words[1]: words[2] for words in lines if words[0] == "guess"}
+    assert len(methods) == 4, methods
+    return [methods[words[1]] for words in lines if words[0] == "tested"]
+
+
+with server(), ThreadPoolExecutor(len(LARGEST) + 2) as pool:
     waiting = [call_waiting_for_a_term() for _ in range(500)]
 
     # Exploring takes a call to 150 terms, which is enough to try every holonomic shape.
     exploring = pool.submit(audited_call, lambda n: more_noise[n - FIRST], 100, FIRST, explore=50)
+    reusing = pool.submit(reusing_call)
     searches = [pool.submit(audited_call, term, 100, FIRST) for _, term in LARGEST]
     assert audited_call(lambda n: n * n, 12)[0] == "tested polynomial"
     assert [search.result()[0] for search in searches] == [answer for answer, _ in LARGEST]
     assert exploring.result() == (None, {})
+    assert reusing.result() == ["polynomial"]
 
     # Closing the sending side is a stop, and a term that it cuts short is never used.
     call, lines = waiting.pop()
