@@ -72,6 +72,15 @@ fn converse(edit connection: Connection) {
   claim before reply.conclusion(_) { has_caught_up() }
   claim never uses Inquiry.add_term except [reply.record_term]
 
+  // Terms are only reused before the first is asked for, and no more than the notebook allowed.
+  claim before reply.record_reuse(_, _, fitted_count) {
+    reply.need never called
+      and last request.parse_opening returned opening
+      and opening.terms.size - fitted_count <= opening.reuse_limit
+  }
+
+  claim never uses Inquiry.backdate except [reply.record_reuse]
+
   // Only reply's lines are sent, and a guess is only announced once it stands.
   claim before Connection.send(_, bytes) { is_reply(bytes) }
   claim never uses network.io except [Connection.send, Connection.flush, Connection.read_line]
@@ -82,6 +91,7 @@ fn converse(edit connection: Connection) {
 
   // A shutdown can end the call with an error, whether it's searching or waiting for a line.
   claim before search(_, _) { is_between_lines() }
+  claim before refit.fewest_terms(_, _, _, _) { is_between_lines() }
   claim before Connection.read_line(_, _) { is_between_lines() }
 
   // The notebook is never set to work on a term that's expected to be refused.
@@ -173,6 +183,15 @@ fn search(edit connection: Connection, edit inquiry: Inquiry) {
 
 // Lets the last terms test each guess that its method also makes without them.
 fn reuse_terms(edit connection: Connection, edit inquiry: Inquiry, reuse_limit: Size) {
+  // The guesses and the terms stay as they were.
+  claim inquiry.terms == old inquiry.terms
+  claim inquiry.standing.map(guess => (guess.id, guess.method, guess.formula))
+    == (old inquiry).standing.map(guess => (guess.id, guess.method, guess.formula))
+
+  claim if succeeds {
+    after reply.record_reuse returned line { Connection.send(bytes: line) called }
+  }
+
   for at in 0..inquiry.standing.size {
     guess = inquiry.standing[at]
     fitted_count =

@@ -2,6 +2,7 @@
 import big { Integer }
 import ./formula { Formula }
 import ./method { Method }
+import ./refit
 
 part proofs/inquiry
 
@@ -79,6 +80,22 @@ pub fn Inquiry.propose(edit self, method: Method, take formula: Formula) -> Gues
 // Records that a standing guess was also made from fewer terms, so that the rest count as tests.
 pub fn Inquiry.backdate(edit self, at: Size, fitted_count: Size) {
   require at < @standing.size, fitted_count < @standing[at].fitted_count
+
+  // A term never tests a guess that needed it.
+  proved require refit.guesses(@standing[at].method, @standing[at].formula, @terms[..fitted_count])
+
+  claim @terms == old @terms and @standing.size == (old @standing).size
+  claim every other in 0..@standing.size {
+    @standing[other]
+      == if other == at {
+        Guess { ..(old @standing)[at], fitted_count }
+      } else {
+        (old @standing)[other]
+      }
+  }
+
+  // This never makes the notebook compute a term that it wouldn't have had to.
+  claim if @needs_term() { (old self).needs_term() }
 
   @standing[at].fitted_count = fitted_count
 }

@@ -7,6 +7,8 @@ import ./notation
 import ./race { Interrupted }
 import ./relation { TooLarge }
 
+part proofs/refit
+
 // Returns the fewest leading terms from which the method guesses this same formula, leaving out at
 // most `max_left_out`. Returns none if it can't do without any.
 pub fn fewest_terms(
@@ -15,6 +17,15 @@ pub fn fewest_terms(
   terms: [Integer],
   max_left_out: Size,
 ) -> Size? {
+  claim if succeeds and result is some(count) {
+    terms.size - max_left_out <= count < terms.size and guesses(method, formula, terms[..count])
+  }
+
+  // Whatever the method does, each strand keeps more terms than it has numbers to fit.
+  claim if succeeds and result is some(count) {
+    every strand in 0..formula.strands.size { outnumbers(formula, strand, count) }
+  }
+
   // A rival formula can come and go as terms are added, so the counts can't be bisected.
   for count in max(terms.size - max_left_out, 0)..terms.size {
     if not has_terms_to_spare(formula, count) { continue }
@@ -25,12 +36,27 @@ pub fn fewest_terms(
   none
 }
 
+// Whether the strand has more of the first `count` terms than it has numbers.
+spec fn outnumbers(formula: Formula, strand: Int, count: Int) -> Bool {
+  0 <= strand < formula.strands.size
+    and range_list(0, count)
+        .count(at => (formula.first_index + at) % formula.strands.size == strand)
+      > formula.strands[strand].size()
+}
+
 // No method guesses without a term to spare in each strand, so that's not worth a search.
 fn has_terms_to_spare(formula: Formula, count: Size) -> Bool {
+  claim if result {
+    every strand in 0..formula.strands.size { outnumbers(formula, strand, count) }
+  }
+
   stride = formula.strands.size
   for strand, rule in formula.strands {
+    invariant every earlier in 0..strand { outnumbers(formula, earlier, count) }
+
     start = (strand - formula.first_index).floor_mod(stride)
     if start + stride * rule.size() >= count { return false }
+    proof counts_rounds(formula.first_index, count, stride, strand, rule.size())
   }
 
   true

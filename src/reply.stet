@@ -3,6 +3,7 @@ import big { Integer }
 import ./inquiry { Guess, Inquiry }
 import ./method { Method }
 import ./notation
+import ./refit
 
 const prediction_count = 10
 
@@ -64,6 +65,19 @@ pub fn record_term(edit inquiry: Inquiry, take term: Integer) -> Text {
 // Counts the terms from `fitted_count` on as tests of one guess, and says so if that's all it
 // needs.
 pub fn record_reuse(edit inquiry: Inquiry, at: Size, fitted_count: Size) -> Text {
+  require at < inquiry.standing.size, fitted_count < inquiry.standing[at].fitted_count
+  proved require refit.guesses(
+    inquiry.standing[at].method,
+    inquiry.standing[at].formula,
+    inquiry.terms[..fitted_count],
+  )
+  claim result
+    == if inquiry.has_passed(inquiry.standing[at]) {
+      "tested {inquiry.standing[at].id}\n"
+    } else {
+      ""
+    }
+
   inquiry.backdate(at, fitted_count)
   backdated = inquiry.standing[at]
   if inquiry.is_tested(backdated) { "tested {backdated.id}\n" } else { "" }
