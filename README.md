@@ -34,8 +34,9 @@ In a notebook that has client/ on its path, pass `investigate` the function that
     for line in investigate(lambda n: comb(2 * n, n) // (n + 1), 12):
         print(line)
 
-It also takes the options below, as `first`, `tests` and `explore`. With `explore=5`, it computes up to
-five more terms if nothing fits.
+It also takes the options below, as `first`, `tests`, `explore` and `reuse`. With `explore=5`, it computes
+up to five more terms if nothing fits. With `reuse=1`, the twelfth Catalan number is the test, and it
+computes no more.
 
 The server saves nothing, and has no sign-in or encryption, so listen on an address that you trust.
 
@@ -45,7 +46,7 @@ Each connection is a call about one sequence, in lines of text. Spaces or commas
 
 | The notebook sends | Meaning |
 |-|-|
-| `sequence [from=N] [tests=K] [explore=M] TERM ...` | Opens the call. The first term is a(N), a formula has to predict K fresh terms, and the server may ask for M terms while it has no guess. By default N is 0, K is 1 and M is 0. |
+| `sequence [from=N] [tests=K] [explore=M] [reuse=R] TERM ...` | Opens the call. The first term is a(N), a formula has to predict K terms, the server may ask for M terms while it has no guess, and up to R of the last terms may count as tests. By default K is 1, and the others are 0. |
 | `term N VALUE` | Answers `need N`. There's no time limit. |
 | `stop` | Answers `need N` by asking for the best guess so far. So does closing the sending side. |
 
@@ -54,7 +55,7 @@ Each connection is a call about one sequence, in lines of text. Spaces or commas
 | `guess ID METHOD FORMULA` | A formula that reproduces every term so far. |
 | `need N` | Please compute a(N). |
 | `retract ID N VALUE` | The guess predicted VALUE for a(N), which was wrong. |
-| `tested ID` | The guess has predicted enough fresh terms. A later term can still refute it. |
+| `tested ID` | The guess has predicted enough terms, fresh or reused. A later term can still refute it. |
 | `gave_up METHOD` | The method's formula would have coefficients of more than 2,000 digits. |
 | `answer ID STATUS METHOD FORMULA` | The simplest survivor, which is `tested` or `untested`. It's left out if no guess stands. |
 | `predict N VALUE` | One of the answer's next ten terms. |
@@ -73,6 +74,19 @@ times in the whole call. A term that's asked for while a guess stands doesn't co
 kinds count towards the 50. A guess that follows such a term was fitted to it, and still needs all its
 own tests. If no guess stands when M is used up, or at a `stop`, the call ends with just `done`.
 
+With `reuse=R`, up to R of the opening's last terms count as tests for the guesses that the opening gets.
+A term that was used to fit a formula can't test it. So for each guess, the server leaves out as many of
+the last R terms as it can while the same method still makes the same guess, and those terms are its
+tests. The terms that remain have to include the guess's terms to spare. So `sequence reuse=2 1 2 3 4`
+reuses one term, and `sequence reuse=2 1 2 3` reuses none. R may be more than the number of terms.
+
+- A reused term is one test of its own strand, and fresh terms add to a guess's reused ones.
+- A guess that has all its tests gets its `tested` line after the opening's guesses, and before any
+  `need`. If it's the simplest, the call ends with its answer.
+- The opening gets the same guesses as without the option, and the server never asks for more terms.
+  Requests and predictions still begin after the opening's last term.
+- A reused term counts towards neither the 50 nor M, and a guess that's made later in the call reuses none.
+
 The asking also ends, as if by `stop`, when the simplest survivor predicts more than 1,000 digits for
 the next term, since that term would be refused. The sign isn't a digit. If it predicts no integer, the
 server still asks.
@@ -81,7 +95,7 @@ A term counts as supplied only if it's in the opening line or answers a `need`. 
 and never asked for is ignored, even if it contradicts the answer.
 
 A call opens with up to 100 terms, each term has up to 1,000 digits, `from` is 0 to 1,000,000,
-`tests` is 1 to 20, and `explore` is 0 to 50.
+`tests` is 1 to 20, and `explore` and `reuse` are each 0 to 50.
 
 Write numbers without thousands separators. A comma is *doubtful* if it has a digit just before it, and
 exactly three digits just after it, with no further digit. An opening line gets just
@@ -110,7 +124,7 @@ method that's higher in the table. A method only guesses a formula that's smalle
 terms, since anything can be fitted without a term to spare.
 
 Each strand of an interleaving is explained by one of the other methods. It needs its own term to
-spare, or two if it's holonomic, and has to predict its own K fresh terms.
+spare, or two if it's holonomic, and has to predict its own K terms.
 
 A holonomic formula is a recurrence whose coefficients are polynomials in n:
 
@@ -139,8 +153,8 @@ Proved, in src/formula.stet and src/inquiry.stet:
   arithmetic, with no rounding and no 0/0. The methods themselves aren't proved: each formula is checked
   on every call before it may stand, and the check is proved to accept just the formulas that reproduce
   the terms.
-- A standing guess counts as tested exactly when each of its strands has predicted K terms that arrived
-  after the guess was made.
+- A standing guess counts as tested exactly when each of its strands has predicted K terms that came
+  after those that the guess was made from.
 - A fresh term removes just the guesses that didn't predict it, and no two standing guesses share an id.
 - No standing guess is smaller than the answer, and a tie goes by method, so the order in which the same
   guesses arrive doesn't change which method wins. Counting sizes, and that the methods rank as in the
@@ -152,6 +166,17 @@ Proved, in src/holonomic.stet:
 - A holonomic formula has two terms to spare among those that the method was given, without counting
   zeros after its starting terms. Counting its size, and that a strand is given just its own terms, are
   only tested.
+
+Proved, in src/refit.stet, src/inquiry.stet and src/call.stet:
+
+- A term is only reused if the guess's method makes a guess that's written the same without it, and
+  without the terms after it. That's checked on every call, by running the method again. Each strand also
+  keeps more terms than its size, ahead of the reused ones.
+- At most the last R terms are reused, where R is the `reuse` that the parser returned, and only before
+  the first `need`. That as many are reused as can be is only tested.
+- Reusing leaves the terms, and each guess's id, method and formula, as they were. It never turns a
+  tested answer into one that needs a term. That the whole call asks for no more terms is only tested.
+- When terms are reused for a guess, a `tested` line is sent just if the guess is then tested.
 
 Proved, in src/reply.stet and src/call.stet:
 
@@ -188,9 +213,12 @@ Only tested:
   pattern of up to four zeros and large terms. The two ratios never give up on those, and only have
   examples. The holonomic method is also held to the search on a polynomial with large coefficients.
 - That the notebook's lines are read correctly, that a printed formula is the one that was checked, and
-  that terms are asked for when they should be. test/harness.py audits every line of over 3,400 calls.
+  that terms are asked for when they should be. test/harness.py audits every line of over 4,400 calls.
   It evaluates the printed formulas with Python's fractions, counts their sizes from their text, and
   checks that the answer is the simplest one standing.
+- That `reuse` works as a whole. For 1,000 of those calls, the audit works out each guess's reused terms
+  from calls with shorter openings. It also compares the guesses, and the number of terms that are asked
+  for, with a call that has no `reuse`.
 - That thousands separators are refused. src/request.tests draws rows of grouped numbers, and checks the
   rule on lines of three words with each kind of gap.
 - That waiting for a term delays no other call. test/load.py keeps 500 calls waiting while it runs the
@@ -199,10 +227,11 @@ Only tested:
   (test/shutdown.py).
 
 A search takes a few milliseconds for a dozen terms, and up to a few seconds at the limits. Searches share
-the processors, so dozens of the largest at once can hold up a small one for a few seconds.
+the processors, so dozens of the largest at once can hold up a small one for a few seconds. With `reuse`, each
+guess's method runs again on fewer terms, usually once or twice, and at most R times.
 
 ## The code
 
 src/call.stet runs a call, with request.stet and reply.stet for its lines. race.stet runs the methods
-that method.stet lists, and relation.stet is the linear algebra behind the recurrences, the ratios
-and the holonomic formulas.
+that method.stet lists, and refit.stet runs one again to find the terms that can be reused. relation.stet
+is the linear algebra behind the recurrences, the ratios and the holonomic formulas.
