@@ -129,6 +129,7 @@ fn converse(edit connection: Connection) {
   }
 
   for _ in 0..max_asked_terms {
+    // No term's lines are left over from the round before.
     invariant has_caught_up()
 
     if not should_ask(inquiry, opening.explore_limit) { break }

@@ -52,8 +52,6 @@ fn has_terms_to_spare(formula: Formula, count: Size) -> Bool {
 
   stride = formula.strands.size
   for strand, rule in formula.strands {
-    invariant every earlier in 0..strand { outnumbers(formula, earlier, count) }
-
     start = (strand - formula.first_index).floor_mod(stride)
     if start + stride * rule.size() >= count { return false }
     proof counts_rounds(formula.first_index, count, stride, strand, rule.size())

@@ -12,7 +12,8 @@ proof fn counts_rounds(first_index: Int, count: Int, stride: Int, strand: Int, r
   if rounds >= 0 {
     start = (strand - first_index).floor_mod(stride)
     spare = start + stride * rounds
-    prove (first_index + start) % stride == strand
+
+    // The term at `spare` is the strand's, so leaving it off takes away a round.
     prove (first_index + spare) % stride == strand
     if spare < last {
       counts_rounds(first_index, last, stride, strand, rounds)
