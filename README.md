@@ -147,6 +147,11 @@ common factor, and with Q's leading coefficient positive.
 
 ## What's proved, and what's only tested
 
+The proofs start from the terms and options as the server read them. They leave out how lines are read,
+how a formula is written and how its size is counted, which are only tested. They also assume that a call
+keeps just one record of its terms and guesses, and they rely on the claims of Stet's libraries. They
+don't rule out a panic, which ends only its call.
+
 Proved, in src/formula.stet and src/inquiry.stet:
 
 - Every standing guess reproduces the opening terms and each term that was asked for, in exact
@@ -157,23 +162,22 @@ Proved, in src/formula.stet and src/inquiry.stet:
   after those that the guess was made from.
 - A fresh term removes just the guesses that didn't predict it, and no two standing guesses share an id.
 - No standing guess is smaller than the answer, and a tie goes by method, so the order in which the same
-  guesses arrive doesn't change which method wins. Counting sizes, and that the methods rank as in the
-  table, are only tested.
+  guesses arrive doesn't change which method wins. That the methods rank as in the table is only tested.
 - Predictions follow from the formula, and only stop early where it gives no integer, however large.
 
 Proved, in src/holonomic.stet:
 
 - A holonomic formula has two terms to spare among those that the method was given, without counting
-  zeros after its starting terms. Counting its size, and that a strand is given just its own terms, are
-  only tested.
+  zeros after its starting terms. That a strand is given just its own terms is only tested.
 
 Proved, in src/refit.stet, src/inquiry.stet and src/call.stet:
 
-- A term is only reused if the guess's method makes a guess that's written the same without it, and
-  without the terms after it. That's checked on every call, by running the method again. Each strand also
-  keeps more terms than its size, ahead of the reused ones.
-- At most the last R terms are reused, where R is the `reuse` that the parser returned, and only before
-  the first `need`. That as many are reused as can be is only tested.
+- Terms are only reused if the guess's method makes the same guess without them. That's checked on every
+  call, by running the method again and comparing the written formulas. It's proved that no term is reused
+  unless this check passes, but the check itself is only tested.
+- Even without the reused terms, each strand has a term to spare.
+- With `reuse=R`, at most the last R terms are reused, and only before the first `need`. That as many are
+  reused as can be is only tested.
 - Reusing leaves the terms, and each guess's id, method and formula, as they were. It never turns a
   tested answer into one that needs a term. That the whole call asks for no more terms is only tested.
 - When terms are reused for a guess, a `tested` line is sent just if the guess is then tested.
@@ -182,21 +186,19 @@ Proved, in src/reply.stet and src/call.stet:
 
 - A fresh term's lines are a `retract` for each guess that missed it, and a `tested` for each that has
   just become tested, and no others. The `answer` line names the simplest survivor with its true status,
-  and the `predict` lines have its predictions. That's proved byte for byte, apart from how a formula is
-  written.
+  and the `predict` lines have its predictions.
 - Each term that's read is recorded once, and its lines are sent before the next `need` or the answer. A
-  guess is only sent once it stands, and is flushed at once. These proofs start from what the parser
-  returns, and don't show that the call has just one copy of its state.
+  guess is sent as soon as it stands, and not before.
 - The server never asks for a term that the simplest survivor predicts to have more than 1,000 digits.
   That it accepts every term of up to 1,000 is only tested.
-- The server never asks for more than M terms while no guess stands, where M is the `explore` that the
-  parser returned. That it goes on asking until M is used up is only tested.
-- The server sets no time limit on the wait for a term. The compiler checks that a call uses only the
-  network, the clock and tasks, so calls share no terms or guesses.
-- A call tells the listener that its lines are whole before it searches or waits for a term, so that a
-  shutdown can add an error. That the error arrives is only tested.
-
-The proofs rely on the claims of Stet's libraries, and don't rule out a panic, which ends only its call.
+- With `explore=M`, the server never asks for more than M terms while no guess stands. That it goes on
+  asking until M is used up is only tested.
+- The server sets no time limit on the wait for a term. But a line that has begun may not stall for more
+  than 60 seconds, and TCP keepalive can drop a notebook that goes off the network.
+- Calls share no terms or guesses. The compiler checks that a call uses only the network, the clock and
+  tasks.
+- A call is ready for a shutdown's `error` line whenever it starts to search or to wait for a term. That
+  the error arrives is only tested.
 
 Only tested:
 
