@@ -1,6 +1,7 @@
 // These tests run the real main on a simulated network and clock.
 import big { Integer }
 import tasks
+import server/fakes
 import server/scenarios { checkpoint, close, send_sigterm, wait, write_bytes }
 import ./polynomial
 
@@ -625,5 +626,46 @@ test "reused terms don't count towards the limit of 50" with scenarios {
     lines = send("a", "sequence tests=20 reuse={limit}{" 4 9 1".repeat(6)}\n{responses}")
     expect lines_of("need", lines).size == 50
     expect answer_without_id(lines).starts_with(if limit == 10 { "tested" } else { "untested" })
+  })
+}
+
+// Makes a call that sends the text and closes its sending side, and returns all that it gets.
+fn pipe(text: Str) -> List<Text> {
+  (received, _) = fakes.send_request(8090, text, true, 0)
+  received.lines().map(line => "{line}")
+}
+
+const no_newline = "error the last line has no newline"
+
+test "an opening with no newline is refused, unless it's blank" with scenarios {
+  with_server(() => {
+    expect pipe(each("sequence 1 2 4 8 16", "stop")) == [no_newline]
+    expect pipe(each("", " \t\r")) == []
+  })
+}
+
+const doubling = "sequence 1 2 4 8 16\n"
+const doubling_guessed: List<Text> = ["guess 1 recurrence a(0) = 1, a(n) = 2*a(n-1)", "need 5"]
+
+test "a term with no newline is refused, whether it's right or wrong" with scenarios {
+  with_server(() => {
+    expect pipe(doubling + each("term 5 31", "term 5 32")) == doubling_guessed + [no_newline]
+  })
+}
+
+test "a stop or a blank needs no newline" with scenarios {
+  with_server(() => {
+    lines = pipe(doubling + each("stop", " stop\r", "  ", ""))
+    expect lines[..4]
+      == doubling_guessed
+        + ["answer 1 untested recurrence a(0) = 1, a(n) = 2*a(n-1)", "predict 5 32"]
+    expect lines.last() == "done"
+  })
+}
+
+test "a browser's request gets no reply" with scenarios {
+  with_server(() => {
+    expect pipe(each("GET / HTTP/1.1\r\nHost: a\r\n\r\n", "POST / HTTP/1.1\r\n\r\nsequence 1 2"))
+      == []
   })
 }
