@@ -663,6 +663,29 @@ test "a stop or a blank needs no newline" with scenarios {
   })
 }
 
+test "wherever a call is cut off, no part of a line that it waited for goes unanswered"
+    with scenarios {
+  with_server(() => {
+    // The server waits for the first three lines, and never asks for the fourth.
+    lines = ["sequence from=1 1 2 4 8 16", " term 6 31", each("term 7 57", "stop"), "term 8 0"]
+    ending = each("\n", "\r\n")
+    for at, line in lines {
+      whole_lines = lines[..at].map(earlier => earlier + ending).join("")
+      uncut = pipe(whole_lines)
+      for size in 0..line.size + ending.size {
+        part = (line + ending)[..size]
+        expected = if at == 3 or part.trim() is "" | "stop" {
+          uncut
+        } else {
+          uncut[..uncut.find_where(sent => sent.starts_with("answer")) else 0] + [no_newline]
+        }
+
+        expect (part, pipe(whole_lines + part)) == (part, expected)
+      }
+    }
+  })
+}
+
 test "a browser's request gets no reply" with scenarios {
   with_server(() => {
     expect pipe(each("GET / HTTP/1.1\r\nHost: a\r\n\r\n", "POST / HTTP/1.1\r\n\r\nsequence 1 2"))
