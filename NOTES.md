@@ -40,8 +40,7 @@
 - With no guess, the server can't tell how long the next term is. If it has over 1,000 digits, sending
   it ends the call with an error.
 - Terms that are sent before they're needed are read in order, as each is asked for.
-- A line only counts once its newline has arrived. If the notebook closes its sending side first, an
-  opening gets no reply, and a term is taken as `stop`.
+- White space in a blank line may be any of Unicode's. A comma isn't white space.
 - A malformed line, or a term with an index that wasn't asked for, ends the call with an error.
 - The opening line, and the rest of any line that has begun, may not stall for more than 60 seconds.
 - A waiting call is never dropped to make room. If waiting calls fill the server, new calls are refused.

@@ -62,6 +62,11 @@ Each connection is a call about one sequence, in lines of text. Spaces or commas
 | `done` | The call is over. |
 | `error REASON` | The call is over, with no answer. |
 
+Every line ends with a newline. If the notebook closes its sending side partway through a line that the
+server is waiting for, that line may have been cut short, so the call ends with
+`error the last line has no newline`. A part that's only white space, or is `stop` after a `need`, is
+taken as just the close. A call that closes with no opening gets no reply.
+
 A predicted VALUE is `none` where the formula gives no integer, and the predictions end there.
 
 After each fresh term, the methods that have no standing guess race again. The server asks for terms

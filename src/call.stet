@@ -117,7 +117,7 @@ fn converse(edit connection: Connection) {
   }
 
   connection.mark_idle()
-  opening = request.parse_opening(connection.read_line(request.max_line_size))
+  opening = request.parse_opening(read_opening(edit connection))
   var inquiry = Inquiry(opening.first_index, opening.required_tests, opening.terms)
 
   // A term may take days to compute. TCP keepalive drops a notebook that has gone.
@@ -140,6 +140,13 @@ fn converse(edit connection: Connection) {
   }
 
   connection.send(reply.conclusion(inquiry))
+}
+
+fn read_opening(edit connection: Connection) -> List<u8> {
+  connection.read_line(request.max_line_size) catch :closed {
+    request.check_unended_line(connection.buffered())
+    fail listener.EndReason.closed
+  }
 }
 
 // Races the methods that have no standing guess, and sends each new guess as it comes.
@@ -223,7 +230,11 @@ fn ask(edit connection: Connection, index: Int) -> request.Response {
   connection.mark_idle()
 
   // A notebook that has closed its sending side may still be reading.
-  line = connection.read_line(request.max_line_size) catch :closed { return :stop }
+  line = connection.read_line(request.max_line_size) catch :closed {
+    request.check_unended_response(connection.buffered())
+    return :stop
+  }
+
   request.parse_response(line, index)
 }
 

@@ -89,6 +89,20 @@ pub fn parse_response(line: [u8], asked_index: Int) -> Response {
   }
 }
 
+pub fn is_blank(line: [u8]) -> Bool { line.utf8() is some(text) and text.is_blank() }
+
+// Refuses what arrived of a line before the notebook closed its sending side, since it may have
+// been cut short. A blank has nothing to lose.
+pub fn check_unended_line(part: [u8]) {
+  if not is_blank(part) { fail BadLine { reason: "the last line has no newline" } }
+}
+
+// Closing the sending side is a stop anyway, so `stop` can do without its newline.
+pub fn check_unended_response(part: [u8]) {
+  words = split_words(part.trim()) catch BadLine { .. } { [] }
+  if words != ["stop"] { check_unended_line(part) }
+}
+
 fn split_words(line: [u8]) -> List<Str> {
   text = line.utf8() else fail BadLine { reason: "the line isn't UTF-8" }
   text.split_in(separators).filter(word => not word.is_empty())

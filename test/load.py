@@ -63,11 +63,14 @@ with server(), ThreadPoolExecutor(len(LARGEST) + 2) as pool:
     assert exploring.result() == (None, {})
     assert reusing.result() == ["polynomial"]
 
-    # Closing the sending side is a stop, and a term that it cuts short is never used.
+    # Closing the sending side is a stop, and a term that it cuts short is refused.
+    call, lines = waiting.pop()
+    call.shutdown(socket.SHUT_WR)
+    assert lines.readline() == "answer 1 untested polynomial a(n) = n^2 + 1\n"
     call, lines = waiting.pop()
     call.sendall(b"term 5 2")
     call.shutdown(socket.SHUT_WR)
-    assert lines.readline() == "answer 1 untested polynomial a(n) = n^2 + 1\n"
+    assert lines.read() == "error the last line has no newline\n"
 
     for call, lines in reversed(waiting):
         call.sendall(b"term 5 26\n")
