@@ -101,10 +101,11 @@ test "a term that's never asked for is ignored, even if it contradicts the answe
   })
 }
 
-test "a term for another index ends the call, and refutes nothing" with scenarios {
+test "a term for another index is refused, and refutes nothing" with scenarios {
   with_server(() => {
     expect send("a", squares) == squares_guessed
-    expect send("a", "term 4 17\n") == ["error expected: term 5 VALUE, or stop"]
+    expect send("a", "term 4 17\n") == ["refused expected: term 5 VALUE, or stop", "need 5"]
+    expect answer_in(send("a", "term 5 26\n")) == "answer 1 tested polynomial a(n) = n^2 + 1"
   })
 }
 
@@ -690,5 +691,85 @@ test "a browser's request gets no reply" with scenarios {
   with_server(() => {
     expect pipe(each("GET / HTTP/1.1\r\nHost: a\r\n\r\n", "POST / HTTP/1.1\r\n\r\nsequence 1 2"))
       == []
+  })
+}
+
+const not_a_term = "a term is an integer of at most 1000 digits"
+
+test "a mistyped term is asked for again, and blank lines are skipped" with scenarios {
+  with_server(() => {
+    expect send("a", "sequence 1 2 3\n") == ["guess 1 polynomial a(n) = n + 1", "need 3"]
+    expect send("a", "term 3 4.0\n") == ["refused {not_a_term}", "need 3"]
+    expect send("a", "\n".repeat(5)) == []
+    lines = send("a", "term 3 4\n")
+    expect lines[0] == "tested 1" and answer_in(lines) == "answer 1 tested polynomial a(n) = n + 1"
+    expect lines_of("predict", lines)[0] == "predict 4 5"
+  })
+}
+
+test "a term that's sent twice is only one test" with scenarios {
+  with_server(() => {
+    expect send("a", "sequence from=1 tests=2 1 4 9 16\n")
+      == ["guess 1 polynomial a(n) = n^2", "need 5"]
+    expect send("a", "term 5 25\n") == ["need 6"]
+    expect send("a", "term 5 25\n") == ["refused expected: term 6 VALUE, or stop", "need 6"]
+    lines = send("a", "term 6 36\n")
+    expect lines[0] == "tested 1" and answer_in(lines) == "answer 1 tested polynomial a(n) = n^2"
+    expect lines_of("predict", lines)[0] == "predict 7 49"
+  })
+}
+
+test "the third slip for one term ends the call" with scenarios {
+  with_server(() => {
+    expect send("a", "sequence tests=2 1 2 3\n") == ["guess 1 polynomial a(n) = n + 1", "need 3"]
+    for _ in 0..2 {
+      expect send("a", "x\n") == ["refused expected: term 3 VALUE, or stop", "need 3"]
+    }
+
+    expect send("a", "term 3 4\n") == ["need 4"]
+    for _ in 0..2 {
+      expect send("a", "x\n") == ["refused expected: term 4 VALUE, or stop", "need 4"]
+    }
+
+    expect send("a", "\n") == []
+    reply = write_bytes("a", "x\n", 1s)
+    expect reply.bytes() == "error expected: term 4 VALUE, or stop\n" and reply.is_closed()
+  })
+}
+
+test "a slip uses up no exploring, and a term that's too long is no slip" with scenarios {
+  with_server(() => {
+    expect send("a", "sequence explore=1 1 2\n") == ["need 2"]
+    expect send("a", "term 2 three\n") == ["refused {not_a_term}", "need 2"]
+    expect send("a", "term 2 3\n") == ["guess 1 polynomial a(n) = n + 1", "need 3"]
+    expect send("a", "term 3 {each("", "+", "-")}{power_of_ten(1000)}\n") == ["error {not_a_term}"]
+  })
+}
+
+test "a term may still take a month after a slip or a blank line" with scenarios {
+  with_server(() => {
+    expect send("a", squares) == squares_guessed
+    _ = send("a", each("x\n", "\n", "x\n \n"))
+    wait(24h * 30)
+    expect send("a", "term 5 26\n").has("tested 1")
+  })
+}
+
+test "a shutdown after a slip or a blank line ends the call with its error" with scenarios {
+  with_server(() => {
+    expect send("a", squares) == squares_guessed
+    _ = send("a", each("x\n", "\n"))
+    since = checkpoint()
+    send_sigterm()
+    expect since.exit_codes() == [0] and checkpoint().at - since.at < 1000
+    expect send("a", "") == ["error the server is shutting down"]
+  })
+}
+
+test "a reply that's too long, or a blank opening, still ends the call at once" with scenarios {
+  with_server(() => {
+    expect pipe(squares + each("x", " ").repeat(110_000) + "\nterm 5 26\n")
+      == squares_guessed + ["error the line is too long"]
+    expect pipe("\n" + squares) == ["error expected: sequence TERM TERM ..."]
   })
 }
