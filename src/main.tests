@@ -773,3 +773,82 @@ test "a reply that's too long, or a blank opening, still ends the call at once" 
     expect pipe("\n" + squares) == ["error expected: sequence TERM TERM ..."]
   })
 }
+
+type Stray =
+  | blank(Blank)
+  | comma
+  | other_index(Bool)
+  | no_value
+  | two_values
+  | fraction
+  | long_fraction
+  | long_term_for_other_index
+  | not_utf8
+
+type Blank = empty | spaces | crlf | no_break_space
+
+// The line, when a(n) has been asked for, and the reason why it's refused.
+fn Stray.line_and_reason(self, n: Int) -> (List<u8>, Text?) {
+  expected = "expected: term {n} VALUE, or stop"
+  match self {
+    :blank(:empty) => ([], none)
+    :blank(:spaces) => (concat([" \t "]), none)
+    :blank(:crlf) => (concat(["\r"]), none)
+    :blank(:no_break_space) => (concat(["\u{a0}"]), none)
+    :comma => (concat([","]), expected)
+    :other_index(is_later) => (concat(["term {if is_later { n + 1 } else { n - 1 }} 7"]), expected)
+    :no_value => (concat(["term {n}"]), expected)
+    :two_values => (concat(["term {n} 1,000"]), expected)
+    :fraction => (concat(["term {n} 1/2"]), not_a_term)
+    :long_fraction => (concat(["term {n} {power_of_ten(1000)}.0"]), not_a_term)
+    :long_term_for_other_index => (concat(["term {n + 1} {power_of_ten(1000)}"]), expected)
+    :not_utf8 => (concat(["term {n} ", [u8(0xff)]]), "the line isn't UTF-8")
+  }
+}
+
+type Strays = List<Stray> where it.size <= 4
+
+test "stray lines are refused or skipped, and change nothing else until the third slip" (
+  strays: [Strays; 3],
+) with scenarios {
+  with_server(() => {
+    // This explores, guesses, retracts and tests.
+    opening = "sequence from=1 explore=2 1 2\n"
+    expect send("careless", opening) == send("careful", opening)
+    for at, term in [4, 7, 11] {
+      n = at + 3
+      var slip_count = 0
+      for stray in strays[at] {
+        (line, reason) = stray.line_and_reason(n)
+        reply = write_bytes("careless", concat([line, "\n"]), 1s)
+        if reason is not none { slip_count += 1 }
+        expect reply.bytes() == match reason {
+          none => ""
+          some(why) if slip_count < 3 => "refused {why}\nneed {n}\n"
+          some(why) => "error {why}\n"
+        }
+
+        expect reply.is_closed() == (slip_count == 3)
+        if slip_count == 3 { return }
+      }
+
+      lines = send("careful", "term {n} {term}\n")
+      expect send("careless", "term {n} {term}\n") == lines
+      expect (lines.last() == "done") == (at == 2)
+    }
+  })
+}
+
+test "asking again counts towards neither the limit of 50 nor explore" with scenarios {
+  with_server(() => {
+    responses =
+      List.filled_by(51, at => "x\n\nx\nterm {at + 2} {Integer.from_int(at + 2).pow(at + 2)}\n")
+    lines = send("a", "sequence explore=50 3 1\n{responses.join("")}")
+    expect lines
+      == List.filled_by(50, at => at + 2).flat_map(n => {
+        refusal = "refused expected: term {n} VALUE, or stop"
+        round: List<Text> = ["need {n}", refusal, "need {n}", refusal, "need {n}"]
+        round
+      }) + ["done"]
+  })
+}
