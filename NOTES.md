@@ -24,6 +24,8 @@
     spare. Every rule above holds for it too.
 11. The `reuse` option never changes which guesses an opening gets.
 12. I'm never asked for more terms with `reuse` than I would be without it.
+13. A reply that the server reads is accepted, or I'm told that it wasn't, unless it's blank.
+14. A refused or skipped line changes no term, guess or test.
 
 ## Other rules that a user would notice
 
@@ -41,7 +43,7 @@
   it ends the call with an error.
 - Terms that are sent before they're needed are read in order, as each is asked for.
 - White space in a blank line may be any of Unicode's. A comma isn't white space.
-- A malformed line, or a term with an index that wasn't asked for, ends the call with an error.
+- Leading zeros count towards a term's 1,000 digits, so a reply that's padded past them ends the call.
 - The opening line, and the rest of any line that has begun, may not stall for more than 60 seconds.
 - A waiting call is never dropped to make room. If waiting calls fill the server, new calls are refused.
 - A shutdown doesn't wait for a term, and waits at most a few seconds for a search. The call ends with

@@ -54,6 +54,7 @@ Each connection is a call about one sequence, in lines of text. Spaces or commas
 |-|-|
 | `guess ID METHOD FORMULA` | A formula that reproduces every term so far. |
 | `need N` | Please compute a(N). |
+| `refused REASON` | That reply wasn't accepted. The same `need N` follows. |
 | `retract ID N VALUE` | The guess predicted VALUE for a(N), which was wrong. |
 | `tested ID` | The guess has predicted enough terms, fresh or reused. A later term can still refute it. |
 | `gave_up METHOD` | The method's formula would have coefficients of more than 2,000 digits. |
@@ -61,6 +62,11 @@ Each connection is a call about one sequence, in lines of text. Spaces or commas
 | `predict N VALUE` | One of the answer's next ten terms. |
 | `done` | The call is over. |
 | `error REASON` | The call is over, with no answer. |
+
+While the server waits for a term, it skips a line that's only white space. Any other line that isn't that
+term or `stop` is refused, and the server asks again, which counts towards none of the limits below. The
+third such line for one term gets an `error` instead. These get one at once: a bad opening, a line that's
+too long or stalls, and the requested term if it's an integer of over 1,000 digits.
 
 Every line ends with a newline. If the notebook closes its sending side partway through a line that the
 server is waiting for, that line may have been cut short, so the call ends with

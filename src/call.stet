@@ -11,6 +11,7 @@ import ./reply
 import ./request
 
 const max_asked_terms = 50
+const max_refusals_per_term = 2
 
 pub const options: listener.Options = listener.Options {
   files_per_connection: 0,
@@ -35,6 +36,7 @@ spec fn is_reply(bytes: [u8]) -> Bool {
   (last reply.guess returned line and line == bytes)
     or (last reply.gave_up returned line and line == bytes)
     or (last reply.need returned line and line == bytes)
+    or (last reply.refusal returned lines and lines == bytes)
     or (last reply.record_term returned lines and lines == bytes)
     or (last reply.record_reuse returned line and line == bytes)
     or (last reply.conclusion returned lines and lines == bytes)
@@ -133,7 +135,7 @@ fn converse(edit connection: Connection) {
     invariant has_caught_up()
 
     if not should_ask(inquiry, opening.explore_limit) { break }
-    :term(term) = ask(edit connection, inquiry.next_index()) else break
+    term = ask(edit connection, inquiry.next_index()) else break
     connection.send(reply.record_term(edit inquiry, term))
     connection.mark_idle()
     search(edit connection, edit inquiry)
@@ -225,17 +227,31 @@ fn should_ask(inquiry: Inquiry, explore_limit: Size) -> Bool {
   request.is_allowed_term(expected)
 }
 
-fn ask(edit connection: Connection, index: Int) -> request.Response {
+// Returns the term, or none if the notebook stops.
+fn ask(edit connection: Connection, index: Int) -> Integer? {
   connection.send(reply.need(index))
-  connection.mark_idle()
+  var refusal_count = 0
+  loop {
+    // This is needed after a blank line too, or the wait would be timed as a line that has stalled.
+    connection.mark_idle()
 
-  // A notebook that has closed its sending side may still be reading.
-  line = connection.read_line(request.max_line_size) catch :closed {
-    request.check_unended_response(connection.buffered())
-    return :stop
+    // A notebook that has closed its sending side may still be reading.
+    line = connection.read_line(request.max_line_size) catch :closed {
+      request.check_unended_response(connection.buffered())
+      return none
+    }
+
+    match request.parse_response(line, index) {
+      :term(term) => return term
+      :stop => return none
+      :blank => {}
+      :slip(slip) => {
+        if refusal_count == max_refusals_per_term { fail slip }
+        refusal_count += 1
+        connection.send(reply.refusal(slip.reason, index))
+      }
+    }
   }
-
-  request.parse_response(line, index)
 }
 
 // The listener calls this when a call ends in any way but by a return from `handle`.

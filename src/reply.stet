@@ -15,6 +15,9 @@ pub fn guess(made: Guess) -> Text {
 
 pub fn need(index: Int) -> Text { "need {index}\n" }
 
+// Says why a reply wasn't accepted, and asks for the same term again.
+pub fn refusal(reason: Str, index: Int) -> Text { "refused {reason}\nneed {index}\n" }
+
 pub fn gave_up(method: Method) -> Text { "gave_up {method.name}\n" }
 
 // A line for each standing guess that doesn't predict the term.

@@ -24,8 +24,8 @@ pub data Opening {
   terms: List<Integer> = [],
 }
 
-// What a notebook says when it has been asked for a term.
-pub type Response = term(Integer) | stop
+// What a notebook says when it has been asked for a term. A slip is a mistake that it can correct.
+pub type Response = term(Integer) | stop | blank | slip(BadLine)
 
 // The reason is sent to the notebook. It never quotes the line, which could hold anything.
 pub data BadLine { reason: Text }
@@ -82,11 +82,22 @@ fn is_doubtful_comma(line: [u8], at: Size) -> Bool {
 
 // A term has to name its index, so that a repeated or skipped one can't refute a good guess.
 pub fn parse_response(line: [u8], asked_index: Int) -> Response {
-  match split_words(line) {
-    ["term", index, value] if index.to_int() == asked_index => :term(parse_term(value))
+  if is_blank(line) { return :blank }
+  words = split_words(line) catch slip { return :slip(slip) }
+  match words {
+    ["term", index, value] if index.to_int() == asked_index => :term(parse_term(value) catch slip {
+      // An integer that's too long would be just as long the next time.
+      if is_integer(value) { fail slip }
+      return :slip(slip)
+    })
     ["stop"] => :stop
-    else => fail BadLine { reason: "expected: term {asked_index} VALUE, or stop" }
+    else => :slip(BadLine { reason: "expected: term {asked_index} VALUE, or stop" })
   }
+}
+
+fn is_integer(word: Str) -> Bool {
+  unsigned = word.strip_prefix("-") else word.trim_prefix("+")
+  not unsigned.is_empty() and unsigned.bytes.all(byte => byte.is_digit())
 }
 
 pub fn is_blank(line: [u8]) -> Bool { line.utf8() is some(text) and text.is_blank() }

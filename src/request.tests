@@ -127,8 +127,15 @@ test "a line that isn't UTF-8 is refused" {
 test "a response is the term that was asked for, or stop" {
   expect parse_response("term 8 -34", 8) == :term(Integer.from_int(-34))
   expect parse_response("stop", 8) == :stop
+  expect parse_response("", 8) == :blank
 
-  line = each("", "34", "term 8", "term 7 34", "term 9 34", "term 8 34 55", "term 8 1/2", "stop 8")
-  expect parse_response(line, 8) fails BadLine { .. }
-  expect parse_response("term 8 1,000", 8) fails BadLine { .. }
+  line = each("34", "term 8", "term 7 34", "term 9 34", "term 8 34 55", "term 8 1,000", "stop 8")
+  expect parse_response(line, 8) == :slip(BadLine { reason: "expected: term 8 VALUE, or stop" })
+}
+
+test "a value that isn't an integer is a slip, however long it is" {
+  long = "9".repeat(1001)
+  value = each("1/2", "-", "+", "-+{long}", "--{long}", "{long}.0", "{long}-")
+  expect parse_response("term 8 {value}", 8)
+    == :slip(BadLine { reason: "a term is an integer of at most 1000 digits" })
 }
