@@ -38,6 +38,9 @@ It also takes the options below, as `first`, `tests`, `explore` and `reuse`. Wit
 up to five more terms if nothing fits. With `reuse=1`, the twelfth Catalan number is the test, and it
 computes no more.
 
+If the server refuses a term, such as `4.0`, the client doesn't compute it again. It stops the call, yields
+the remaining lines with any answer, and then raises the reason as a `RuntimeError`.
+
 The server saves nothing, and has no sign-in or encryption, so listen on an address that you trust.
 
 ## The protocol
