@@ -185,6 +185,12 @@ test "a ratio gives up if its simplest formula is too large" {
   expect Method.term_ratio.fit(terms, 0) fails TooLarge { .. }
 }
 
+test "a term ratio doesn't give up on terms that go on after reaching 0" {
+  terms = List.filled_by(6, n => Integer.from_int(10).pow(2500 * n).mul_int([1, 4, 6, 4, 1, 0][n]))
+  expect Method.term_ratio.fit(terms, 0) fails TooLarge { .. }
+  expect Method.term_ratio.fit(terms + integers([1]), 0) is none
+}
+
 test "a ratio doesn't repeat another method's formula" {
   expect found(:term_ratio, [1, 2, 4, 8, 16, 32]) == "nothing"
   expect found(:rational_function, [1, 4, 9, 16, 25, 36]) == "nothing"
