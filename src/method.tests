@@ -424,6 +424,31 @@ test "a method only gives up if it has a formula, for any short pattern of zeros
   expect false_alarms(terms[..each(1..=terms.size)], 0) == []
 }
 
+type ZeroCount = Int where 0 <= it <= 2
+type LastStep = Int where 3 <= it <= 5
+type Ending = List<Tiny> where it.size <= 3
+
+// Giving up shows that a ratio was rebuilt in full, which is the slow part of a search.
+test "a ratio that's too large is only given up on if it fits, however the terms start and end" (
+  zero_count: ZeroCount,
+  last_step: LastStep,
+  ending: Ending,
+) {
+  set_time_limit(120s)
+  var terms = integers(List.filled(zero_count, 0) + [1])
+  for step in 1..=last_step {
+    factor = Integer.from_int(10).pow(2500).mul_int(last_step - step)
+    terms.push(terms[terms.size - 1].mul(factor))
+  }
+
+  terms.extend(integers(ending))
+  if plain_search.smallest(:term_ratio, terms, 0) is none {
+    expect Method.term_ratio.fit(terms, 0) is none
+  } else {
+    expect Method.term_ratio.fit(terms, 0) fails TooLarge { .. }
+  }
+}
+
 // A polynomial obeys many equations with large coefficients, and the terms determine few of them.
 test "the holonomic method gives up on a large polynomial just when it has a formula" {
   set_time_limit(120s)

@@ -1,6 +1,7 @@
 #!/usr/bin/env python3
 """Times the built server's searches on terms that a great many large ratios nearly fit."""
 import os
+import random
 from itertools import accumulate
 from operator import mul
 from pathlib import Path
@@ -38,6 +39,15 @@ with server() as process:
     lines, [ruling_out] = timed_call(process, terms + [1])
     assert lines == ["done"], lines
     assert ruling_out < 3 * finding, (ruling_out, finding)
+
+    # The same goes for any such terms, wherever they're spoiled.
+    rng = random.Random(1)
+    for spoiled in [0, 1, 47, 48, 94, 95, 96, 97, 98]:
+        terms = [0] * rng.randint(0, 1) + mirrored(rng.randint(3, 10**6) for _ in range(46)) + [0] * 3
+        _, [finding] = timed_call(process, terms)
+        terms[spoiled] += 1
+        _, [ruling_out] = timed_call(process, terms)
+        assert ruling_out < 3 * finding, (spoiled, ruling_out, finding)
 
     terms = mirrored(3 + i * i % 7 for i in range(72)) + [1]
     assert terms[:6] == [1, 2, 6, 24, 168, 840] and len(terms) == 149
