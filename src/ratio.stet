@@ -25,6 +25,9 @@ pub fn fit_term_ratio(terms: [Integer], first_index: Size) -> Rule? {
     terms.size
   }
 
+  // The search doesn't see the terms after `end`, and would rebuild every ratio that fits the rest.
+  if terms[end..].any(term => not term.is_zero()) { return none }
+
   seeds = terms[..start + 1]
   best = try smallest_ratio(terms[..end], first_index, seeds.size, 1, ratio => {
     rule = Rule { seeds, weights: [ratio.numerator], divisor: ratio.denominator }
