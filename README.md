@@ -203,6 +203,10 @@ Proved, in src/reply.stet and src/call.stet:
   and the `predict` lines have its predictions.
 - Each term that's read is recorded once, and its lines are sent before the next `need` or the answer. A
   guess is sent as soon as it stands, and not before.
+- Each whole reply that's read is blank, a stop, a term that's recorded or a slip that gets its `refused`
+  line, or else the call ends with no answer. Only a reply that's read as a term is recorded. The server
+  asks again at most twice, and only for the same term. Which lines are slips, that two are allowed, and
+  that the `error` arrives are only tested.
 - The server never asks for a term that the simplest survivor predicts to have more than 1,000 digits.
   That it accepts every term of up to 1,000 is only tested.
 - With `explore=M`, the server never asks for more than M terms while no guess stands. That it goes on
@@ -226,8 +230,9 @@ Only tested:
   a hash of the terms. If all three were unlucky it could miss a formula, or take a larger one, but never
   one that breaks its rules.
 - That a method only gives up if it has a formula. The same search has to find one, on every repeating
-  pattern of up to four zeros and large terms. The two ratios never give up on those, and only have
-  examples. The holonomic method is also held to the search on a polynomial with large coefficients.
+  pattern of up to four zeros and large terms. The two ratios never give up on those. They have examples,
+  and the term ratio is held to the search on large terms that reach 0. The holonomic method is also held
+  to it on a polynomial with large coefficients.
 - That the notebook's lines are read correctly, that a printed formula is the one that was checked, and
   that terms are asked for when they should be. test/harness.py audits every line of over 4,400 calls.
   It evaluates the printed formulas with Python's fractions, counts their sizes from their text, and
@@ -235,12 +240,17 @@ Only tested:
 - That `reuse` works as a whole. For 1,000 of those calls, the audit works out each guess's reused terms
   from calls with shorter openings. It also compares the guesses, and the number of terms that are asked
   for, with a call that has no `reuse`.
+- That a last line with no newline is refused. src/main.tests cuts a call off at every byte.
+- That refused and blank lines change nothing else. src/main.tests draws them into a call, and compares it
+  with one that has none. test/refusals.py checks what the client does with a refusal.
 - That thousands separators are refused. src/request.tests draws rows of grouped numbers, and checks the
   rule on lines of three words with each kind of gap.
 - That waiting for a term delays no other call. test/load.py keeps 500 calls waiting while it runs the
   largest sequences. A waiting call does hold a connection, and keeps it when the server is full.
 - That a shutdown ends each call with an error, even during a search before or after a fresh term
   (test/shutdown.py).
+- That a search which rules out many large ratios takes about as long as one that finds a ratio, or less
+  (test/search_time.py).
 
 A search takes a few milliseconds for a dozen terms, and up to a few seconds at the limits. Searches share
 the processors, so dozens of the largest at once can hold up a small one for a few seconds. With `reuse`, each

@@ -42,6 +42,12 @@ spec fn is_reply(bytes: [u8]) -> Bool {
     or (last reply.conclusion returned lines and lines == bytes)
 }
 
+// Whether each slip so far was refused, for its own reason.
+spec fn has_refused_slips() -> Bool {
+  after request.parse_response returned :slip(slip) { reply.refusal(reason: slip.reason) called }
+    and after reply.refusal returned lines { Connection.send(bytes: lines) called }
+}
+
 // Whether the listener knows that the lines so far are whole. Until it does, a shutdown resets the
 // connection, and can't add its error.
 spec fn is_between_lines() -> Bool {
@@ -112,6 +118,9 @@ fn converse(edit connection: Connection) {
   claim before reply.need(_) {
     after reply.need returned _ { reply.record_term called }
   }
+
+  // Asking again is only ever for the term that was asked for last.
+  claim before reply.refusal(_, index) { last reply.need(index) returned _ }
 
   // The wait for a term has no time limit.
   claim before Connection.read_line(reading, _) {
@@ -229,10 +238,31 @@ fn should_ask(inquiry: Inquiry, explore_limit: Size) -> Bool {
 
 // Returns the term, or none if the notebook stops.
 fn ask(edit connection: Connection, index: Int) -> Integer? {
+  // No line is passed over in silence unless it's blank. A failure ends the call with an error.
+  claim after Connection.read_line returned line { request.parse_response(line, index) called }
+  claim before Connection.read_line(_, _) { has_refused_slips() }
+  claim if succeeds { has_refused_slips() }
+  claim if succeeds {
+    after request.parse_response returned :term(term) { result == some(term) }
+  }
+
+  // What a close leaves of a line is checked before the close counts as a stop.
+  claim if succeeds {
+    after Connection.read_line(reading, _) failed :closed {
+      request.check_unended_response(reading.buffered()) returned _
+    }
+  }
+
+  claim reply.refusal.calls.size <= 2
+
+  // After any line, the wait for the next would otherwise be timed as a line that has stalled.
+  claim before Connection.read_line(_, _) {
+    after Connection.read_line returned _ { Connection.mark_idle called }
+  }
+
   connection.send(reply.need(index))
   var refusal_count = 0
   loop {
-    // This is needed after a blank line too, or the wait would be timed as a line that has stalled.
     connection.mark_idle()
 
     // A notebook that has closed its sending side may still be reading.

@@ -82,6 +82,8 @@ fn is_doubtful_comma(line: [u8], at: Size) -> Bool {
 
 // A term has to name its index, so that a repeated or skipped one can't refute a good guess.
 pub fn parse_response(line: [u8], asked_index: Int) -> Response {
+  claim (succeeds and result is :blank) == is_blank(line)
+
   if is_blank(line) { return :blank }
   words = split_words(line) catch slip { return :slip(slip) }
   match words {
