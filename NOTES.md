@@ -2,9 +2,6 @@
 
 ## Open question
 
-- May `reuse` count the term to spare that a formula needed to be guessed at all? For now it doesn't,
-  since that term helped to choose the formula, and rule 2 outranks the option. If it did, `reuse=1`
-  would make nearly every guess tested at once. So `sequence reuse=1 1 2 3` still gets `need 3`.
 - Is it right that terms which go on after reaching 0 never get `gave_up term_ratio`? They have no term
   ratio, and a method only gives up if it has a formula. But a few contrived calls did get that line, so
   this is an exception to the ticket's "same lines as today". Keeping it would take the slow search.

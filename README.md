@@ -76,7 +76,9 @@ server is waiting for, that line may have been cut short, so the call ends with
 `error the last line has no newline`. A part that's only white space, or is `stop` after a `need`, is
 taken as just the close. A call that closes with no opening gets no reply.
 
-A predicted VALUE is `none` where the formula gives no integer, and the predictions end there.
+A predicted VALUE is `none` where the formula gives no integer, and the predictions end there. Even a tested
+formula may predict `none` where the sequence goes on. The first 12 terms of (n - 12)·n! test a term ratio
+that's 0/0 at a(13), although that term is 13!.
 
 After each fresh term, the methods that have no standing guess race again. The server asks for terms
 until the simplest survivor is tested, no guess stands, or it has asked for 50. The limit of 50 holds
@@ -119,7 +121,8 @@ exactly three digits just after it, with no further digit. An opening line gets 
   `1,500 2,500`.
 - It has a doubtful comma that's followed by 0, as in `1,10,100,1,000`.
 
-So `100,200,300` is three terms. The rule can't catch everything: `1,234` alone is still two terms.
+So `100,200,300` is three terms. The rule can't catch everything: `1,234` alone is still two terms, and
+so is `1 000`.
 
 ## The methods
 

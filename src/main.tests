@@ -309,6 +309,15 @@ test "a call ends with its answer when the next term would have over 1,000 digit
   })
 }
 
+test "a tested formula may predict none where the sequence goes on" with scenarios {
+  with_server(() => {
+    terms = List.filled_by(12, n => "{factorial(n).mul_int(n - 12)}")
+    lines = send("a", "sequence {terms[..11].join(" ")}\nterm 11 {terms[11]}\n")
+    expect answer_without_id(lines).starts_with("tested term_ratio")
+    expect lines.last_items(3) == ["predict 12 0", "predict 13 none", "done"]
+  })
+}
+
 test "a term of exactly 1,000 digits is the last that's asked for" with scenarios {
   with_server(() => {
     formula = "recurrence a(996) = {power_of_ten(996)}, a(n) = 10*a(n-1)"

@@ -4,6 +4,10 @@ test "terms are separated by spaces or commas" {
   expect parse_opening("sequence 1, -2,+3\t4 ").terms == integers([1, -2, 3, 4])
 }
 
+test "a space always separates terms, even before three zeros" {
+  expect parse_opening("sequence 1 000").terms == integers([1, 0])
+}
+
 test "the first index is 0 unless the notebook gives one" {
   expect parse_opening("sequence 7").first_index == 0
   expect parse_opening("sequence from=1000000 7").first_index == 1_000_000
