@@ -861,3 +861,109 @@ test "asking again counts towards neither the limit of 50 nor explore" with scen
       }) + ["done"]
   })
 }
+
+test "an opening with two mistakes gets one error" with scenarios {
+  with_server(() => {
+    (words, reason) = each(
+      ("to=3 x", "unknown option"),
+      ("x to=3", not_a_term),
+      ("1,000 tests=0", "tests must be 1 to 20"),
+      ("1,000" + " 1".repeat(100), "write numbers without thousands separators"),
+    )
+    expect send("a", "sequence {words}\n") == ["error {reason}"]
+  })
+}
+
+test "options may come between the terms, or after them" with scenarios {
+  with_server(() => {
+    expect send("a", "sequence 1 4 tests=2 9 16 from=1\n")
+      == ["guess 1 polynomial a(n) = n^2", "need 5"]
+    expect send("a", "term 5 25\n") == ["need 6"]
+    expect send("a", "term 6 36\n")[..3]
+      == ["tested 1", "answer 1 tested polynomial a(n) = n^2", "predict 7 49"]
+  })
+}
+
+const counting = "sequence 1 2 3\n"
+const counting_guessed: List<Text> = ["guess 1 polynomial a(n) = n + 1", "need 3"]
+
+test "a reply may have commas, plus signs and leading zeros" with scenarios {
+  with_server(() => {
+    expect send("a", counting) == counting_guessed
+    expect send("a", "term,+03,+04\n")[..2]
+      == ["tested 1", "answer 1 tested polynomial a(n) = n + 1"]
+  })
+}
+
+test "leading zeros count towards a term's 1,000 digits" with scenarios {
+  with_server(() => {
+    expect send("a", counting) == counting_guessed
+    expect send("a", "term 3 {"0".repeat(999)}4\n")[..2]
+      == ["tested 1", "answer 1 tested polynomial a(n) = n + 1"]
+    expect send("b", counting) == counting_guessed
+    expect send("b", "term 3 {"0".repeat(1000)}4\n") == ["error {not_a_term}"]
+  })
+}
+
+test "a stop with no newline may have commas, but no other word" with scenarios {
+  with_server(() => {
+    expect pipe(counting + ",stop,")[..4]
+      == counting_guessed + ["answer 1 untested polynomial a(n) = n + 1", "predict 3 4"]
+    expect pipe(counting + each("stop now", ",")) == counting_guessed + [no_newline]
+  })
+}
+
+test "a close after two slips isn't a third" with scenarios {
+  with_server(() => {
+    slips = counting + "STOP\nx\n"
+    refusal: List<Text> = ["refused expected: term 3 VALUE, or stop", "need 3"]
+    refused = counting_guessed + refusal + refusal
+    expect pipe(slips)[..7] == refused + ["answer 1 untested polynomial a(n) = n + 1"]
+    expect pipe(slips + "term 3 4") == refused + [no_newline]
+  })
+}
+
+test "a term that's too long and has no newline gets the error for the newline" with scenarios {
+  with_server(() => {
+    expect pipe(counting + "term 3 {power_of_ten(1000)}") == counting_guessed + [no_newline]
+  })
+}
+
+test "a rational function's predictions end at its pole" with scenarios {
+  with_server(() => {
+    formula = "rational_function a(n) = -60/(n - 5)"
+    expect send("a", "sequence 12 15 20 30\n") == ["guess 1 {formula}", "need 4"]
+    expect send("a", "term 4 60\n") == [
+      "tested 1",
+      "guess 2 term_ratio a(0) = 12, a(n) = (n - 6)*a(n-1)/(n - 5)",
+      "answer 1 tested {formula}",
+      "predict 5 none",
+      "done",
+    ]
+  })
+}
+
+test "reused terms test each strand, whichever one the opening starts with" with scenarios {
+  with_server(() => {
+    terms = "1 5 2 2 5 4 3 5 8 4 5 16"
+    formula = "interleaving a(9) = 2, a(3*n) = 2*a(3*n-3); a(3*n+1) = n - 1; a(3*n+2) = 5"
+    expect send("a", "sequence from=7 reuse=3 {terms}\n")[..6] == [
+      "guess 1 {formula}",
+      "tested 1",
+      "answer 1 tested {formula}",
+      "predict 19 5",
+      "predict 20 5",
+      "predict 21 32",
+    ]
+    expect send("b", "sequence from=7 reuse=2 {terms}\n") == ["guess 1 {formula}", "need 19"]
+  })
+}
+
+test "a term ratio that has reached 0 is retracted if the terms go on" with scenarios {
+  with_server(() => {
+    expect send("a", "sequence explore=1 1 -4 6 -4 1 0 0\n")
+      == ["guess 1 term_ratio a(0) = 1, a(n) = (n - 5)*a(n-1)/n", "need 7"]
+    expect send("a", "term 7 1\n") == ["retract 1 7 0", "need 8"]
+    expect send("a", "stop\n") == ["done"]
+  })
+}
