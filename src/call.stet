@@ -23,7 +23,13 @@ pub const options: listener.Options = listener.Options {
 
 // Calls could only share state through a port, and these hold none of theirs.
 pub fn handle(edit connection: Connection) uses Clock, network.io, tasks {
-  converse(edit connection) catch request.BadLine(e) { connection.send("error {e.reason}\n") }
+  converse(edit connection) catch failure {
+    match failure {
+      request.BadLine(bad) => connection.send("error {bad.reason}\n")
+      race.Interrupted(_) => fail listener.EndReason.draining
+      listener.EndReason(reason) => fail reason
+    }
+  }
 }
 
 // Whether each term that has arrived was recorded, and its retractions and tests were sent.
@@ -33,7 +39,8 @@ spec fn has_caught_up() -> Bool {
 }
 
 spec fn is_reply(bytes: [u8]) -> Bool {
-  (last reply.guess returned line and line == bytes)
+  bytes.is_empty()
+    or (last reply.guess returned line and line == bytes)
     or (last reply.gave_up returned line and line == bytes)
     or (last reply.need returned line and line == bytes)
     or (last reply.refusal returned lines and lines == bytes)
@@ -48,8 +55,7 @@ spec fn has_refused_slips() -> Bool {
     and after reply.refusal returned lines { Connection.send(bytes: lines) called }
 }
 
-// Whether the listener knows that the lines so far are whole. Until it does, a shutdown resets the
-// connection, and can't add its error.
+// Whether the listener has been told that the lines so far are whole.
 spec fn is_between_lines() -> Bool {
   after Connection.send returned _ { Connection.mark_idle called }
 }
@@ -127,7 +133,6 @@ fn converse(edit connection: Connection) {
     if reply.need called { reading.idle_timeout == forever }
   }
 
-  connection.mark_idle()
   opening = request.parse_opening(read_opening(edit connection))
   var inquiry = Inquiry(opening.first_index, opening.required_tests, opening.terms)
 
@@ -135,9 +140,7 @@ fn converse(edit connection: Connection) {
   connection.idle_timeout = forever
 
   search(edit connection, edit inquiry)
-  reuse_terms(edit connection, edit inquiry, opening.reuse_limit) catch race.Interrupted {} {
-    fail listener.EndReason.draining
-  }
+  reuse_terms(edit connection, edit inquiry, opening.reuse_limit)
 
   for _ in 0..max_asked_terms {
     // No term's lines are left over from the round before.
@@ -145,8 +148,7 @@ fn converse(edit connection: Connection) {
 
     if not should_ask(inquiry, opening.explore_limit) { break }
     term = ask(edit connection, inquiry.next_index()) else break
-    connection.send(reply.record_term(edit inquiry, term))
-    connection.mark_idle()
+    send_now(edit connection, reply.record_term(edit inquiry, term))
     search(edit connection, edit inquiry)
   }
 
@@ -154,7 +156,7 @@ fn converse(edit connection: Connection) {
 }
 
 fn read_opening(edit connection: Connection) -> List<u8> {
-  connection.read_line(request.max_line_size) catch :closed {
+  next_line(edit connection) catch :closed {
     request.check_unended_line(connection.buffered())
     fail listener.EndReason.closed
   }
@@ -162,7 +164,6 @@ fn read_opening(edit connection: Connection) -> List<u8> {
 
 // Races the methods that have no standing guess, and sends each new guess as it comes.
 fn search(edit connection: Connection, edit inquiry: Inquiry) {
-  connection.flush()
   entrants = Method.all.filter(method => not inquiry.standing.any(guess => guess.method == method))
   terms = copy inquiry.terms
   race.run(entrants, terms, inquiry.first_index, (method, finding) => {
@@ -175,7 +176,7 @@ fn search(edit connection: Connection, edit inquiry: Inquiry) {
     }
 
     claim if succeeds {
-      after reply.guess returned line { Connection.send(bytes: line) called }
+      after reply.guess returned sent { Connection.send(bytes: sent) called }
     }
 
     claim if succeeds {
@@ -184,20 +185,17 @@ fn search(edit connection: Connection, edit inquiry: Inquiry) {
 
     claim if succeeds { is_between_lines() }
 
-    match finding {
+    line = match finding {
       :found(formula) => {
         guess = inquiry.propose(method, formula) else panic("a method's formula fits the terms")
-        connection.send(reply.guess(guess))
+        reply.guess(guess)
       }
-      :gave_up => connection.send(reply.gave_up(method))
-      :nothing => {}
+      :gave_up => reply.gave_up(method)
+      :nothing => ""
     }
 
-    connection.flush()
-    connection.mark_idle()
-  }) catch race.Interrupted {} {
-    fail listener.EndReason.draining
-  }
+    send_now(edit connection, line)
+  })
 }
 
 // Lets the last terms test each guess that its method also makes without them.
@@ -215,9 +213,7 @@ fn reuse_terms(edit connection: Connection, edit inquiry: Inquiry, reuse_limit: 
     guess = inquiry.standing[at]
     fitted_count =
       refit.fewest_terms(guess.method, guess.formula, inquiry.terms, reuse_limit) else continue
-    connection.send(reply.record_reuse(edit inquiry, at, fitted_count))
-    connection.flush()
-    connection.mark_idle()
+    send_now(edit connection, reply.record_reuse(edit inquiry, at, fitted_count))
   }
 }
 
@@ -255,7 +251,7 @@ fn ask(edit connection: Connection, index: Int) -> Integer? {
 
   claim reply.refusal.calls.size <= 2
 
-  // After any line, the wait for the next would otherwise be timed as a line that has stalled.
+  // The wait after a slip or a blank line has no time limit either.
   claim before Connection.read_line(_, _) {
     after Connection.read_line returned _ { Connection.mark_idle called }
   }
@@ -263,10 +259,8 @@ fn ask(edit connection: Connection, index: Int) -> Integer? {
   connection.send(reply.need(index))
   var refusal_count = 0
   loop {
-    connection.mark_idle()
-
     // A notebook that has closed its sending side may still be reading.
-    line = connection.read_line(request.max_line_size) catch :closed {
+    line = next_line(edit connection) catch :closed {
       request.check_unended_response(connection.buffered())
       return none
     }
@@ -282,6 +276,22 @@ fn ask(edit connection: Connection, index: Int) -> Integer? {
       }
     }
   }
+}
+
+// Sends lines that a search may follow, so they mustn't wait in the buffer. Marking the call idle
+// tells the listener that they're whole. A shutdown can then interrupt the search and add its
+// error, where it would otherwise reset the connection.
+fn send_now(edit connection: Connection, lines: Str) {
+  connection.send(lines)
+  connection.flush()
+  connection.mark_idle()
+}
+
+// Waits for a line, which also sends any that are in the buffer. The call is marked idle for a
+// shutdown's sake, as in `send_now`, and so that the wait isn't timed as a line that has stalled.
+fn next_line(edit connection: Connection) -> List<u8> {
+  connection.mark_idle()
+  connection.read_line(request.max_line_size)
 }
 
 // The listener calls this when a call ends in any way but by a return from `handle`.
