@@ -10,6 +10,8 @@ import ./refit
 import ./reply
 import ./request
 
+part claims/call
+
 const max_asked_terms = 50
 const max_refusals_per_term = 2
 
@@ -32,106 +34,30 @@ pub fn handle(edit connection: Connection) uses Clock, network.io, tasks {
   }
 }
 
-// Whether each term that has arrived was recorded, and its retractions and tests were sent.
-spec fn has_caught_up() -> Bool {
-  after request.parse_response returned :term(term) { reply.record_term(term: term) called }
-    and after reply.record_term returned lines { Connection.send(bytes: lines) called }
-}
-
-spec fn is_reply(bytes: [u8]) -> Bool {
-  bytes.is_empty()
-    or (last reply.guess returned line and line == bytes)
-    or (last reply.gave_up returned line and line == bytes)
-    or (last reply.need returned line and line == bytes)
-    or (last reply.refusal returned lines and lines == bytes)
-    or (last reply.record_term returned lines and lines == bytes)
-    or (last reply.record_reuse returned line and line == bytes)
-    or (last reply.conclusion returned lines and lines == bytes)
-}
-
-// Whether each slip so far was refused, for its own reason.
-spec fn has_refused_slips() -> Bool {
-  after request.parse_response returned :slip(slip) { reply.refusal(reason: slip.reason) called }
-    and after reply.refusal returned lines { Connection.send(bytes: lines) called }
-}
-
-// Whether the listener has been told that the lines so far are whole.
-spec fn is_between_lines() -> Bool {
-  after Connection.send returned _ { Connection.mark_idle called }
-}
-
-// Whether the next term has at most 1,000 digits, supposing that the simplest guess is right.
-spec fn expects_allowed_term(inquiry: Inquiry) -> Bool {
-  best = inquiry.simplest() else return true
-  every term: Integer {
-    if best.formula.gives(inquiry.terms, term.value()) { decimal(term.value().abs()).size <= 1000 }
-  }
-}
-
 fn converse(edit connection: Connection) {
-  // The inquiry's terms are the notebook's, with each recorded once and none left out.
-  claim before Inquiry.new(first_index, required_tests, terms) {
-    last request.parse_opening returned opening
-      and opening.first_index == first_index
-      and opening.required_tests == required_tests
-      and opening.terms == terms
-  }
-
-  claim before reply.record_term(_, term) {
-    last request.parse_response returned :term(term)
-      and after reply.record_term returned _ { request.parse_response called }
-  }
-
-  claim before reply.need(_) { has_caught_up() }
-  claim before reply.conclusion(_) { has_caught_up() }
+  // The inquiry's terms are the notebook's, with each recorded once, and reused only as allowed.
+  claim before Inquiry.new(first, tests, terms) { is_as_opened(first, tests, terms) }
+  claim before reply.record_reuse(_, _, fitted_count) { may_reuse_from(fitted_count) }
+  claim before reply.record_term(_, term) { has_just_arrived(term) }
+  claim never uses Inquiry.backdate except [reply.record_reuse]
   claim never uses Inquiry.add_term except [reply.record_term]
 
-  // Terms are only reused before the first is asked for, and no more than the notebook allowed.
-  claim before reply.record_reuse(_, _, fitted_count) {
-    reply.need never called
-      and last request.parse_opening returned opening
-      and opening.terms.size - fitted_count <= opening.reuse_limit
+  // Each kind of line is only written when it's due, and nothing else is sent.
+  claim before reply.guess(made) { last Inquiry.propose returned some(made) }
+  claim before reply.need(index) {
+    has_caught_up() and has_recorded_needs() and may_ask_for(index)
   }
 
-  claim never uses Inquiry.backdate except [reply.record_reuse]
-
-  // Only reply's lines are sent, and a guess is only announced once it stands.
+  claim before reply.refusal(_, index) { last reply.need(index) returned _ }
+  claim before reply.conclusion(_) { has_caught_up() }
+  claim if succeeds { has_concluded() }
   claim before Connection.send(_, bytes) { is_reply(bytes) }
   claim never uses network.io except [Connection.send, Connection.flush, Connection.read_line]
-  claim before reply.guess(made) { last Inquiry.propose returned some(made) }
-  claim if succeeds {
-    any reply.conclusion returned lines { Connection.send(bytes: lines) called }
-  }
 
-  // A shutdown can end the call with an error, whether it's searching or waiting for a line.
+  // A shutdown can end any wait with an error, but the wait for a term has no time limit.
   claim before search(_, _) { is_between_lines() }
   claim before refit.fewest_terms(_, _, _, _) { is_between_lines() }
-  claim before Connection.read_line(_, _) { is_between_lines() }
-
-  // The notebook is never set to work on a term that's expected to be refused.
-  claim before reply.need(index) {
-    last Inquiry.next_index(asking) returned index and expects_allowed_term(asking)
-  }
-
-  // With no guess, a term is only asked for if the notebook allowed one more. Each term that was
-  // asked for before has been recorded, and so counted.
-  claim before reply.need(index) {
-    last request.parse_opening returned opening
-      and last Inquiry.next_index(asking) returned index
-      and (not asking.standing.is_empty() or asking.explored_count < opening.explore_limit)
-  }
-
-  claim before reply.need(_) {
-    after reply.need returned _ { reply.record_term called }
-  }
-
-  // Asking again is only ever for the term that was asked for last.
-  claim before reply.refusal(_, index) { last reply.need(index) returned _ }
-
-  // The wait for a term has no time limit.
-  claim before Connection.read_line(reading, _) {
-    if reply.need called { reading.idle_timeout == forever }
-  }
+  claim before Connection.read_line(reading, _) { is_between_lines() and is_patient(reading) }
 
   opening = request.parse_opening(read_opening(edit connection))
   var inquiry = Inquiry(opening.first_index, opening.required_tests, opening.terms)
