@@ -74,7 +74,7 @@ too long or stalls, and the requested term if it's an integer of over 1,000 digi
 Every line ends with a newline. If the notebook closes its sending side partway through a line that the
 server is waiting for, that line may have been cut short, so the call ends with
 `error the last line has no newline`. A part that's only white space, or is `stop` after a `need`, is
-taken as just the close. A call that closes with no opening gets no reply.
+taken as just the close. A call that closes with no opening is sent nothing.
 
 A predicted VALUE is `none` where the formula gives no integer, and the predictions end there. Even a tested
 formula may predict `none` where the sequence goes on. The first 12 terms of (n - 12)·n! test a term ratio
@@ -199,7 +199,7 @@ Proved, in src/refit.stet, src/inquiry.stet and src/call.stet:
   tested answer into one that needs a term. That the whole call asks for no more terms is only tested.
 - When terms are reused for a guess, a `tested` line is sent just if the guess is then tested.
 
-Proved, in src/reply.stet and src/call.stet:
+Proved, in src/output.stet and src/call.stet:
 
 - A fresh term's lines are a `retract` for each guess that missed it, and a `tested` for each that has
   just become tested, and no others. The `answer` line names the simplest survivor with its true status,
@@ -261,6 +261,6 @@ guess's method runs again on fewer terms, usually once or twice, and at most R t
 
 ## The code
 
-src/call.stet runs a call, with request.stet and reply.stet for its lines. race.stet runs the methods
+src/call.stet runs a call, with request.stet and output.stet for its lines. race.stet runs the methods
 that method.stet lists, and refit.stet runs one again to find the terms that can be reused. relation.stet
 is the linear algebra behind the recurrences, the ratios and the holonomic formulas.

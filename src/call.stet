@@ -7,7 +7,7 @@ import ./inquiry { Inquiry }
 import ./method { Method }
 import ./race
 import ./refit
-import ./reply
+import ./output
 import ./request
 
 part claims/call
@@ -37,21 +37,21 @@ pub fn handle(edit connection: Connection) uses Clock, network.io, tasks {
 fn converse(edit connection: Connection) {
   // The inquiry's terms are the notebook's, with each recorded once, and reused only as allowed.
   claim before Inquiry.new(first, tests, terms) { is_as_opened(first, tests, terms) }
-  claim before reply.record_reuse(_, _, fitted_count) { may_reuse_from(fitted_count) }
-  claim before reply.record_term(_, term) { has_just_arrived(term) }
-  claim never uses Inquiry.backdate except [reply.record_reuse]
-  claim never uses Inquiry.add_term except [reply.record_term]
+  claim before output.record_reuse(_, _, fitted_count) { may_reuse_from(fitted_count) }
+  claim before output.record_term(_, term) { has_just_arrived(term) }
+  claim never uses Inquiry.backdate except [output.record_reuse]
+  claim never uses Inquiry.add_term except [output.record_term]
 
   // Each kind of line is only written when it's due, and nothing else is sent.
-  claim before reply.guess(made) { last Inquiry.propose returned some(made) }
-  claim before reply.need(index) {
+  claim before output.guess(made) { last Inquiry.propose returned some(made) }
+  claim before output.need(index) {
     has_caught_up() and has_recorded_needs() and may_ask_for(index)
   }
 
-  claim before reply.refusal(_, index) { last reply.need(index) returned _ }
-  claim before reply.conclusion(_) { has_caught_up() }
+  claim before output.refusal(_, index) { last output.need(index) returned _ }
+  claim before output.conclusion(_) { has_caught_up() }
   claim if succeeds { has_concluded() }
-  claim before Connection.send(_, bytes) { is_reply(bytes) }
+  claim before Connection.send(_, bytes) { is_output(bytes) }
   claim never uses network.io except [Connection.send, Connection.flush, Connection.read_line]
 
   // A shutdown can end any wait with an error, but the wait for a term has no time limit.
@@ -74,11 +74,11 @@ fn converse(edit connection: Connection) {
 
     if not should_ask(inquiry, opening.explore_limit) { break }
     term = ask(edit connection, inquiry.next_index()) else break
-    send_now(edit connection, reply.record_term(edit inquiry, term))
+    send_now(edit connection, output.record_term(edit inquiry, term))
     search(edit connection, edit inquiry)
   }
 
-  connection.send(reply.conclusion(inquiry))
+  connection.send(output.conclusion(inquiry))
 }
 
 fn read_opening(edit connection: Connection) -> List<u8> {
@@ -98,11 +98,11 @@ fn search(edit connection: Connection, edit inquiry: Inquiry) {
 
     // A guess that stands is sent at once, and doesn't wait in the buffer for the slower methods.
     claim if succeeds {
-      after Inquiry.propose returned some(made) { reply.guess(made) called }
+      after Inquiry.propose returned some(made) { output.guess(made) called }
     }
 
     claim if succeeds {
-      after reply.guess returned sent { Connection.send(bytes: sent) called }
+      after output.guess returned sent { Connection.send(bytes: sent) called }
     }
 
     claim if succeeds {
@@ -114,9 +114,9 @@ fn search(edit connection: Connection, edit inquiry: Inquiry) {
     line = match finding {
       :found(formula) => {
         guess = inquiry.propose(method, formula) else panic("a method's formula fits the terms")
-        reply.guess(guess)
+        output.guess(guess)
       }
-      :gave_up => reply.gave_up(method)
+      :gave_up => output.gave_up(method)
       :nothing => ""
     }
 
@@ -132,14 +132,14 @@ fn reuse_terms(edit connection: Connection, edit inquiry: Inquiry, reuse_limit: 
     == (old inquiry).standing.map(guess => (guess.id, guess.method, guess.formula))
 
   claim if succeeds {
-    after reply.record_reuse returned line { Connection.send(bytes: line) called }
+    after output.record_reuse returned line { Connection.send(bytes: line) called }
   }
 
   for at in 0..inquiry.standing.size {
     guess = inquiry.standing[at]
     fitted_count =
       refit.fewest_terms(guess.method, guess.formula, inquiry.terms, reuse_limit) else continue
-    send_now(edit connection, reply.record_reuse(edit inquiry, at, fitted_count))
+    send_now(edit connection, output.record_reuse(edit inquiry, at, fitted_count))
   }
 }
 
@@ -161,44 +161,44 @@ fn should_ask(inquiry: Inquiry, explore_limit: Size) -> Bool {
 // Returns the term, or none if the notebook stops.
 fn ask(edit connection: Connection, index: Int) -> Integer? {
   // No line is passed over in silence unless it's blank. A failure ends the call with an error.
-  claim after Connection.read_line returned line { request.parse_response(line, index) called }
+  claim after Connection.read_line returned line { request.parse_reply(line, index) called }
   claim before Connection.read_line(_, _) { has_refused_slips() }
   claim if succeeds { has_refused_slips() }
   claim if succeeds {
-    after request.parse_response returned :term(term) { result == some(term) }
+    after request.parse_reply returned :term(term) { result == some(term) }
   }
 
   // What a close leaves of a line is checked before the close counts as a stop.
   claim if succeeds {
     after Connection.read_line(reading, _) failed :closed {
-      request.check_unended_response(reading.buffered()) returned _
+      request.check_unended_reply(reading.buffered()) returned _
     }
   }
 
-  claim reply.refusal.calls.size <= 2
+  claim output.refusal.calls.size <= 2
 
   // The wait after a slip or a blank line has no time limit either.
   claim before Connection.read_line(_, _) {
     after Connection.read_line returned _ { Connection.mark_idle called }
   }
 
-  connection.send(reply.need(index))
+  connection.send(output.need(index))
   var refusal_count = 0
   loop {
     // A notebook that has closed its sending side may still be reading.
     line = next_line(edit connection) catch :closed {
-      request.check_unended_response(connection.buffered())
+      request.check_unended_reply(connection.buffered())
       return none
     }
 
-    match request.parse_response(line, index) {
+    match request.parse_reply(line, index) {
       :term(term) => return term
       :stop => return none
       :blank => {}
       :slip(slip) => {
         if refusal_count == max_refusals_per_term { fail slip }
         refusal_count += 1
-        connection.send(reply.refusal(slip.reason, index))
+        connection.send(output.refusal(slip.reason, index))
       }
     }
   }

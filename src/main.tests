@@ -16,17 +16,17 @@ fn send(name: Str, text: Str) -> List<Text> {
 
 test "a sequence that nothing explains ends with no answer" with scenarios {
   with_server(() => {
-    reply = write_bytes("primes", "sequence 2 3 5 7 11 13 17 19 23 29 31 37\n", 1s)
-    expect reply.bytes() == "done\n"
-    expect reply.is_closed()
+    received = write_bytes("primes", "sequence 2 3 5 7 11 13 17 19 23 29 31 37\n", 1s)
+    expect received.bytes() == "done\n"
+    expect received.is_closed()
   })
 }
 
 test "a bad opening ends the call with the reason" with scenarios {
   with_server(() => {
-    reply = write_bytes("a", "sequence 1 two\nsequence 1 2\n", 1s)
-    expect reply.bytes() == "error a term is an integer of at most 1000 digits\n"
-    expect reply.is_closed()
+    received = write_bytes("a", "sequence 1 two\nsequence 1 2\n", 1s)
+    expect received.bytes() == "error a term is an integer of at most 1000 digits\n"
+    expect received.is_closed()
     expect send("b", "1".repeat(110_000)) == ["error the line is too long"]
   })
 }
@@ -39,9 +39,9 @@ test "an opening with thousands separators is refused" with scenarios {
       "1,10,100,1,000",
       "from=1,500 1 2 3",
     )
-    reply = write_bytes("a", "sequence {terms}\n", 1s)
-    expect reply.bytes() == "error write numbers without thousands separators\n"
-    expect reply.is_closed()
+    received = write_bytes("a", "sequence {terms}\n", 1s)
+    expect received.bytes() == "error write numbers without thousands separators\n"
+    expect received.is_closed()
   })
 }
 
@@ -261,8 +261,8 @@ test "an interleaving isn't tested until each strand has predicted a term" with 
 test "a call asks for at most 50 terms, and then says that its answer is untested" with scenarios {
   with_server(() => {
     cycle = [4, 9, 1]
-    responses = List.filled_by(50, at => "term {at + 6} {cycle[at % 3]}\n").join("")
-    lines = send("a", "sequence tests=20 4 9 1 4 9 1\n{responses}")
+    replies = List.filled_by(50, at => "term {at + 6} {cycle[at % 3]}\n").join("")
+    lines = send("a", "sequence tests=20 4 9 1 4 9 1\n{replies}")
     expect lines.count(line => line.starts_with("need")) == 50
     expect answer_without_id(lines)
       == "untested interleaving a(3*n) = 4; a(3*n+1) = 9; a(3*n+2) = 1"
@@ -392,8 +392,8 @@ test "an explore that's out of range is refused" with scenarios {
 test "explored terms count towards the limit of 50" with scenarios {
   with_server(() => {
     // The first term tests a guess, so only 49 of the rest are asked for.
-    responses = List.filled_by(51, at => "term {at + 2} {Integer.from_int(at + 2).pow(at + 2)}\n")
-    lines = send("a", "sequence explore=50 1 1\n{responses.join("")}")
+    replies = List.filled_by(51, at => "term {at + 2} {Integer.from_int(at + 2).pow(at + 2)}\n")
+    lines = send("a", "sequence explore=50 1 1\n{replies.join("")}")
     expect lines.count(line => line.starts_with("need")) == 50
     expect lines.last_items(2) == ["need 51", "done"]
   })
@@ -632,8 +632,8 @@ test "reused terms don't count towards the limit of 50" with scenarios {
     // Three strands need 60 tests.
     limit = each(9, 10)
     cycle = [4, 9, 1]
-    responses = List.filled_by(51, at => "term {at + 18} {cycle[at % 3]}\n").join("")
-    lines = send("a", "sequence tests=20 reuse={limit}{" 4 9 1".repeat(6)}\n{responses}")
+    replies = List.filled_by(51, at => "term {at + 18} {cycle[at % 3]}\n").join("")
+    lines = send("a", "sequence tests=20 reuse={limit}{" 4 9 1".repeat(6)}\n{replies}")
     expect lines_of("need", lines).size == 50
     expect answer_without_id(lines).starts_with(if limit == 10 { "tested" } else { "untested" })
   })
@@ -696,7 +696,7 @@ test "wherever a call is cut off, no part of a line that it waited for goes unan
   })
 }
 
-test "a browser's request gets no reply" with scenarios {
+test "a call that opens like a browser's request is sent nothing" with scenarios {
   with_server(() => {
     expect pipe(each("GET / HTTP/1.1\r\nHost: a\r\n\r\n", "POST / HTTP/1.1\r\n\r\nsequence 1 2"))
       == []
@@ -741,8 +741,8 @@ test "the third slip for one term ends the call" with scenarios {
     }
 
     expect send("a", "\n") == []
-    reply = write_bytes("a", "x\n", 1s)
-    expect reply.bytes() == "error expected: term 4 VALUE, or stop\n" and reply.is_closed()
+    received = write_bytes("a", "x\n", 1s)
+    expect received.bytes() == "error expected: term 4 VALUE, or stop\n" and received.is_closed()
   })
 }
 
@@ -829,15 +829,15 @@ test "stray lines are refused or skipped, and change nothing else until the thir
       var slip_count = 0
       for stray in strays[at] {
         (line, reason) = stray.line_and_reason(n)
-        reply = write_bytes("careless", concat([line, "\n"]), 1s)
+        received = write_bytes("careless", concat([line, "\n"]), 1s)
         if reason is not none { slip_count += 1 }
-        expect reply.bytes() == match reason {
+        expect received.bytes() == match reason {
           none => ""
           some(why) if slip_count < 3 => "refused {why}\nneed {n}\n"
           some(why) => "error {why}\n"
         }
 
-        expect reply.is_closed() == (slip_count == 3)
+        expect received.is_closed() == (slip_count == 3)
         if slip_count == 3 { return }
       }
 
@@ -850,9 +850,9 @@ test "stray lines are refused or skipped, and change nothing else until the thir
 
 test "asking again counts towards neither the limit of 50 nor explore" with scenarios {
   with_server(() => {
-    responses =
+    replies =
       List.filled_by(51, at => "x\n\nx\nterm {at + 2} {Integer.from_int(at + 2).pow(at + 2)}\n")
-    lines = send("a", "sequence explore=50 3 1\n{responses.join("")}")
+    lines = send("a", "sequence explore=50 3 1\n{replies.join("")}")
     expect lines
       == List.filled_by(50, at => at + 2).flat_map(n => {
         refusal = "refused expected: term {n} VALUE, or stop"

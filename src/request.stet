@@ -25,7 +25,7 @@ pub data Opening {
 }
 
 // What a notebook says when it has been asked for a term. A slip is a mistake that it can correct.
-pub type Response = term(Integer) | stop | blank | slip(BadLine)
+pub type Reply = term(Integer) | stop | blank | slip(BadLine)
 
 // The reason is sent to the notebook. It never quotes the line, which could hold anything.
 pub data BadLine { reason: Text }
@@ -81,7 +81,7 @@ fn is_doubtful_comma(line: [u8], at: Size) -> Bool {
 }
 
 // A term has to name its index, so that a repeated or skipped one can't refute a good guess.
-pub fn parse_response(line: [u8], asked_index: Int) -> Response {
+pub fn parse_reply(line: [u8], asked_index: Int) -> Reply {
   claim (succeeds and result is :blank) == is_blank(line)
 
   if is_blank(line) { return :blank }
@@ -111,7 +111,7 @@ pub fn check_unended_line(part: [u8]) {
 }
 
 // Closing the sending side is a stop anyway, so `stop` can do without its newline.
-pub fn check_unended_response(part: [u8]) {
+pub fn check_unended_reply(part: [u8]) {
   words = split_words(part.trim()) catch BadLine { .. } { [] }
   if words != ["stop"] { check_unended_line(part) }
 }

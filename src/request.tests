@@ -58,10 +58,10 @@ test "the largest opening fits in a line, and a larger one is refused" {
   expect parse_opening("sequence " + "9".repeat(1001)) fails BadLine { .. }
 }
 
-test "any term is read exactly, in an opening or a response" (chunks: [u64], is_negative: Bool) {
+test "any term is read exactly, in an opening or a reply" (chunks: [u64], is_negative: Bool) {
   term = Integer.from_sign_and_magnitude(is_negative, big.Nat.from_limbs(chunks.first_items(51)))
   expect parse_opening("sequence 1 {term} 1").terms[1] == term
-  expect parse_response("term 3 {term}", 3) == :term(term)
+  expect parse_reply("term 3 {term}", 3) == :term(term)
 }
 
 test "a term is allowed just when it's accepted, on each side of the limit" {
@@ -71,9 +71,9 @@ test "a term is allowed just when it's accepted, on each side of the limit" {
   term = Integer.parse_decimal(word) else panic("not a number")
   expect is_allowed_term(term) == (size <= 1000)
   if size <= 1000 {
-    expect parse_response("term 3 {word}", 3) == :term(term)
+    expect parse_reply("term 3 {word}", 3) == :term(term)
   } else {
-    expect parse_response("term 3 {word}", 3) fails BadLine { .. }
+    expect parse_reply("term 3 {word}", 3) fails BadLine { .. }
   }
 }
 
@@ -128,18 +128,18 @@ test "a line that isn't UTF-8 is refused" {
   }
 }
 
-test "a response is the term that was asked for, or stop" {
-  expect parse_response("term 8 -34", 8) == :term(Integer.from_int(-34))
-  expect parse_response("stop", 8) == :stop
-  expect parse_response("", 8) == :blank
+test "a reply is the term that was asked for, or stop" {
+  expect parse_reply("term 8 -34", 8) == :term(Integer.from_int(-34))
+  expect parse_reply("stop", 8) == :stop
+  expect parse_reply("", 8) == :blank
 
   line = each("34", "term 8", "term 7 34", "term 9 34", "term 8 34 55", "term 8 1,000", "stop 8")
-  expect parse_response(line, 8) == :slip(BadLine { reason: "expected: term 8 VALUE, or stop" })
+  expect parse_reply(line, 8) == :slip(BadLine { reason: "expected: term 8 VALUE, or stop" })
 }
 
 test "a value that isn't an integer is a slip, however long it is" {
   long = "9".repeat(1001)
   value = each("1/2", "-", "+", "-+{long}", "--{long}", "{long}.0", "{long}-")
-  expect parse_response("term 8 {value}", 8)
+  expect parse_reply("term 8 {value}", 8)
     == :slip(BadLine { reason: "a term is an integer of at most 1000 digits" })
 }

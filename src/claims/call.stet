@@ -10,26 +10,26 @@ spec fn is_as_opened(first_index: Size, required_tests: Size, terms: [Integer]) 
 
 // Whether this is the term that was read last, and it hasn't been recorded yet.
 spec fn has_just_arrived(term: Integer) -> Bool {
-  last request.parse_response returned :term(term)
-    and after reply.record_term returned _ { request.parse_response called }
+  last request.parse_reply returned :term(term)
+    and after output.record_term returned _ { request.parse_reply called }
 }
 
 // Terms are only reused before the first is asked for, and no more than the notebook allowed.
 spec fn may_reuse_from(fitted_count: Size) -> Bool {
-  reply.need never called
+  output.need never called
     and last request.parse_opening returned opening
     and opening.terms.size - fitted_count <= opening.reuse_limit
 }
 
 // Whether each term that has arrived was recorded, and its retractions and tests were sent.
 spec fn has_caught_up() -> Bool {
-  after request.parse_response returned :term(term) { reply.record_term(term: term) called }
-    and after reply.record_term returned lines { Connection.send(bytes: lines) called }
+  after request.parse_reply returned :term(term) { output.record_term(term: term) called }
+    and after output.record_term returned lines { Connection.send(bytes: lines) called }
 }
 
 // Whether each term that was asked for was recorded, and so counted.
 spec fn has_recorded_needs() -> Bool {
-  after reply.need returned _ { reply.record_term called }
+  after output.need returned _ { output.record_term called }
 }
 
 // The notebook is only set to work on the next term, and never on one that's expected to be too
@@ -51,23 +51,23 @@ spec fn expects_allowed_term(inquiry: Inquiry) -> Bool {
 
 // Whether each slip so far was refused, for its own reason.
 spec fn has_refused_slips() -> Bool {
-  after request.parse_response returned :slip(slip) { reply.refusal(reason: slip.reason) called }
-    and after reply.refusal returned lines { Connection.send(bytes: lines) called }
+  after request.parse_reply returned :slip(slip) { output.refusal(reason: slip.reason) called }
+    and after output.refusal returned lines { Connection.send(bytes: lines) called }
 }
 
-spec fn is_reply(bytes: [u8]) -> Bool {
+spec fn is_output(bytes: [u8]) -> Bool {
   bytes.is_empty()
-    or (last reply.guess returned line and line == bytes)
-    or (last reply.gave_up returned line and line == bytes)
-    or (last reply.need returned line and line == bytes)
-    or (last reply.refusal returned lines and lines == bytes)
-    or (last reply.record_term returned lines and lines == bytes)
-    or (last reply.record_reuse returned line and line == bytes)
-    or (last reply.conclusion returned lines and lines == bytes)
+    or (last output.guess returned line and line == bytes)
+    or (last output.gave_up returned line and line == bytes)
+    or (last output.need returned line and line == bytes)
+    or (last output.refusal returned lines and lines == bytes)
+    or (last output.record_term returned lines and lines == bytes)
+    or (last output.record_reuse returned line and line == bytes)
+    or (last output.conclusion returned lines and lines == bytes)
 }
 
 spec fn has_concluded() -> Bool {
-  any reply.conclusion returned lines { Connection.send(bytes: lines) called }
+  any output.conclusion returned lines { Connection.send(bytes: lines) called }
 }
 
 // Whether the listener has been told that the lines so far are whole.
@@ -77,5 +77,5 @@ spec fn is_between_lines() -> Bool {
 
 // Once a term has been asked for, the wait for a line has no time limit.
 spec fn is_patient(reading: Connection) -> Bool {
-  if reply.need called { reading.idle_timeout == forever }
+  if output.need called { reading.idle_timeout == forever }
 }
