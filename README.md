@@ -199,7 +199,7 @@ Proved, in src/refit.stet, src/inquiry.stet and src/call.stet:
   tested answer into one that needs a term. That the whole call asks for no more terms is only tested.
 - When terms are reused for a guess, a `tested` line is sent just if the guess is then tested.
 
-Proved, in src/output.stet and src/call.stet:
+Proved, in src/evidence.stet, src/output.stet and src/call.stet:
 
 - A fresh term's lines are a `retract` for each guess that missed it, and a `tested` for each that has
   just become tested, and no others. The `answer` line names the simplest survivor with its true status,

@@ -3,11 +3,12 @@ import big { Integer }
 import net
 import tasks
 import server/listener { Connection }
+import ./evidence
 import ./inquiry { Inquiry }
 import ./method { Method }
+import ./output
 import ./race
 import ./refit
-import ./output
 import ./request
 
 part claims/call
@@ -27,7 +28,7 @@ pub const options: listener.Options = listener.Options {
 pub fn handle(edit connection: Connection) uses Clock, network.io, tasks {
   converse(edit connection) catch failure {
     match failure {
-      request.BadLine(bad) => connection.send("error {bad.reason}\n")
+      request.BadLine(bad) => connection.send(output.error(bad.reason))
       race.Interrupted(_) => fail listener.EndReason.draining
       listener.EndReason(reason) => fail reason
     }
@@ -37,17 +38,14 @@ pub fn handle(edit connection: Connection) uses Clock, network.io, tasks {
 fn converse(edit connection: Connection) {
   // The inquiry's terms are the notebook's, with each recorded once, and reused only as allowed.
   claim before Inquiry.new(first, tests, terms) { is_as_opened(first, tests, terms) }
-  claim before output.record_reuse(_, _, fitted_count) { may_reuse_from(fitted_count) }
-  claim before output.record_term(_, term) { has_just_arrived(term) }
-  claim never uses Inquiry.backdate except [output.record_reuse]
-  claim never uses Inquiry.add_term except [output.record_term]
+  claim before evidence.record_reuse(_, _, fitted_count) { may_reuse_from(fitted_count) }
+  claim before evidence.record_term(_, term) { has_just_arrived(term) }
+  claim never uses Inquiry.backdate except [evidence.record_reuse]
+  claim never uses Inquiry.add_term except [evidence.record_term]
 
   // Each kind of line is only written when it's due, and nothing else is sent.
   claim before output.guess(made) { last Inquiry.propose returned some(made) }
-  claim before output.need(index) {
-    has_caught_up() and has_recorded_needs() and may_ask_for(index)
-  }
-
+  claim before output.need(index) { has_caught_up() and may_ask_for(index) }
   claim before output.refusal(_, index) { last output.need(index) returned _ }
   claim before output.conclusion(_) { has_caught_up() }
   claim if succeeds { has_concluded() }
@@ -74,7 +72,7 @@ fn converse(edit connection: Connection) {
 
     if not should_ask(inquiry, opening.explore_limit) { break }
     term = ask(edit connection, inquiry.next_index()) else break
-    send_now(edit connection, output.record_term(edit inquiry, term))
+    send_now(edit connection, evidence.record_term(edit inquiry, term))
     search(edit connection, edit inquiry)
   }
 
@@ -132,14 +130,14 @@ fn reuse_terms(edit connection: Connection, edit inquiry: Inquiry, reuse_limit: 
     == (old inquiry).standing.map(guess => (guess.id, guess.method, guess.formula))
 
   claim if succeeds {
-    after output.record_reuse returned line { Connection.send(bytes: line) called }
+    after evidence.record_reuse returned line { Connection.send(bytes: line) called }
   }
 
   for at in 0..inquiry.standing.size {
     guess = inquiry.standing[at]
     fitted_count =
       refit.fewest_terms(guess.method, guess.formula, inquiry.terms, reuse_limit) else continue
-    send_now(edit connection, output.record_reuse(edit inquiry, at, fitted_count))
+    send_now(edit connection, evidence.record_reuse(edit inquiry, at, fitted_count))
   }
 }
 
@@ -230,5 +228,5 @@ pub fn send_goodbye(socket: net.Conn, reason: listener.EndReason) {
     :stopped(_) | :closed | :aborted => return
   }
 
-  _ = Net.write(socket, "error {why}\n")
+  _ = Net.write(socket, output.error(why))
 }

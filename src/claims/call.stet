@@ -11,7 +11,7 @@ spec fn is_as_opened(first_index: Size, required_tests: Size, terms: [Integer]) 
 // Whether this is the term that was read last, and it hasn't been recorded yet.
 spec fn has_just_arrived(term: Integer) -> Bool {
   last request.parse_reply returned :term(term)
-    and after output.record_term returned _ { request.parse_reply called }
+    and after evidence.record_term returned _ { request.parse_reply called }
 }
 
 // Terms are only reused before the first is asked for, and no more than the notebook allowed.
@@ -23,22 +23,18 @@ spec fn may_reuse_from(fitted_count: Size) -> Bool {
 
 // Whether each term that has arrived was recorded, and its retractions and tests were sent.
 spec fn has_caught_up() -> Bool {
-  after request.parse_reply returned :term(term) { output.record_term(term: term) called }
-    and after output.record_term returned lines { Connection.send(bytes: lines) called }
-}
-
-// Whether each term that was asked for was recorded, and so counted.
-spec fn has_recorded_needs() -> Bool {
-  after output.need returned _ { output.record_term called }
+  after request.parse_reply returned :term(term) { evidence.record_term(term: term) called }
+    and after evidence.record_term returned lines { Connection.send(bytes: lines) called }
 }
 
 // The notebook is only set to work on the next term, and never on one that's expected to be too
-// long. With no guess, it has to have allowed one more.
+// long. With no guess, it has to have allowed one more, counting each that was asked for before.
 spec fn may_ask_for(index: Int) -> Bool {
   last request.parse_opening returned opening
     and last Inquiry.next_index(asking) returned index
     and expects_allowed_term(asking)
     and (not asking.standing.is_empty() or asking.explored_count < opening.explore_limit)
+    and after output.need returned _ { evidence.record_term called }
 }
 
 // Whether the next term has at most 1,000 digits, supposing that the simplest guess is right.
@@ -61,8 +57,8 @@ spec fn is_output(bytes: [u8]) -> Bool {
     or (last output.gave_up returned line and line == bytes)
     or (last output.need returned line and line == bytes)
     or (last output.refusal returned lines and lines == bytes)
-    or (last output.record_term returned lines and lines == bytes)
-    or (last output.record_reuse returned line and line == bytes)
+    or (last evidence.record_term returned lines and lines == bytes)
+    or (last evidence.record_reuse returned line and line == bytes)
     or (last output.conclusion returned lines and lines == bytes)
 }
 
