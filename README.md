@@ -104,7 +104,7 @@ reuses one term, and `sequence reuse=2 1 2 3` reuses none. R may be more than th
 - A reused term counts towards neither the 50 nor M, and a guess that's made later in the call reuses none.
 
 The asking also ends, as if by `stop`, when the simplest survivor predicts more than 1,000 digits for
-the next term, since that term would be refused. The sign isn't a digit. If it predicts no integer, the
+the next term, since that term would get an `error`. The sign isn't a digit. If it predicts no integer, the
 server still asks.
 
 A term counts as supplied only if it's in the opening line or answers a `need`. One that's sent early
@@ -243,10 +243,10 @@ Only tested:
 - That `reuse` works as a whole. For 1,000 of those calls, the audit works out each guess's reused terms
   from calls with shorter openings. It also compares the guesses, and the number of terms that are asked
   for, with a call that has no `reuse`.
-- That a last line with no newline is refused. src/main.tests cuts a call off at every byte.
+- That a last line with no newline gets an error. src/main.tests cuts a call off at every byte.
 - That refused and blank lines change nothing else. src/main.tests draws them into a call, and compares it
   with one that has none. test/refusals.py checks what the client does with a refusal.
-- That thousands separators are refused. src/request.tests draws rows of grouped numbers, and checks the
+- That thousands separators get an error. src/request.tests draws rows of grouped numbers, and checks the
   rule on lines of three words with each kind of gap.
 - That waiting for a term delays no other call. test/load.py keeps 500 calls waiting while it runs the
   largest sequences. A waiting call does hold a connection, and keeps it when the server is full.

@@ -141,7 +141,7 @@ fn reuse_terms(edit connection: Connection, edit inquiry: Inquiry, reuse_limit: 
   }
 }
 
-// A term is costly, so one that would be refused if the simplest guess is right isn't asked for.
+// A term is costly, so one that would be too long if the simplest guess is right isn't asked for.
 fn should_ask(inquiry: Inquiry, explore_limit: Size) -> Bool {
   claim result
     == if inquiry.standing.is_empty() {

@@ -5,7 +5,7 @@ fn doubling() -> Formula { plain(recurrence([1], [2])) }
 fn quadratic() -> Formula { plain(closed_form([2, 1, 1], [2])) }
 
 fn Inquiry.admit(edit self, formula: Formula) -> Guess {
-  @propose(:polynomial, formula) else panic("the formula was refused")
+  @propose(:polynomial, formula) else panic("the formula doesn't fit")
 }
 
 fn Inquiry.supply(edit self, term: Int) -> List<Guess> { @add_term(Integer.from_int(term)) }

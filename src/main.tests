@@ -31,7 +31,7 @@ test "a bad opening ends the call with the reason" with scenarios {
   })
 }
 
-test "an opening with thousands separators is refused" with scenarios {
+test "an opening with thousands separators gets an error" with scenarios {
   with_server(() => {
     terms = each(
       "1,000 2,000 3,000",
@@ -339,7 +339,7 @@ test "a term's sign isn't one of its digits" with scenarios {
   })
 }
 
-test "a fresh term of over 1,000 digits is refused" with scenarios {
+test "a fresh term of over 1,000 digits gets an error" with scenarios {
   with_server(() => {
     expect send("a", "sequence 1 2 3\n").last() == "need 3"
     expect send("a", "term 3 {power_of_ten(1000)}\n")
@@ -383,7 +383,7 @@ test "explore changes nothing while a guess stands" with scenarios {
   })
 }
 
-test "an explore that's out of range is refused" with scenarios {
+test "an explore that's out of range gets an error" with scenarios {
   with_server(() => {
     expect send("a", "sequence explore={each(51, -1)} 1 2 3\n") == ["error explore must be 0 to 50"]
   })
@@ -608,7 +608,7 @@ test "reuse does nothing for an opening with no guess, and uses up no exploring"
   })
 }
 
-test "a reuse that's out of range is refused" with scenarios {
+test "a reuse that's out of range gets an error" with scenarios {
   with_server(() => {
     expect send("a", "sequence reuse={each(51, -1)} 1 2 3\n") == ["error reuse must be 0 to 50"]
   })
@@ -647,7 +647,7 @@ fn pipe(text: Str) -> List<Text> {
 
 const no_newline = "error the last line has no newline"
 
-test "an opening with no newline is refused, unless it's blank" with scenarios {
+test "an opening with no newline gets an error, unless it's blank" with scenarios {
   with_server(() => {
     expect pipe(each("sequence 1 2 4 8 16", "stop")) == [no_newline]
     expect pipe(each("", " \t\r")) == []
@@ -657,7 +657,7 @@ test "an opening with no newline is refused, unless it's blank" with scenarios {
 const doubling = "sequence 1 2 4 8 16\n"
 const doubling_guessed: List<Text> = ["guess 1 recurrence a(0) = 1, a(n) = 2*a(n-1)", "need 5"]
 
-test "a term with no newline is refused, whether it's right or wrong" with scenarios {
+test "a term with no newline gets an error, whether it's right or wrong" with scenarios {
   with_server(() => {
     expect pipe(doubling + each("term 5 31", "term 5 32")) == doubling_guessed + [no_newline]
   })

@@ -104,7 +104,7 @@ fn is_integer(word: Str) -> Bool {
 
 pub fn is_blank(line: [u8]) -> Bool { line.utf8() is some(text) and text.is_blank() }
 
-// Refuses what arrived of a line before the notebook closed its sending side, since it may have
+// Fails on what arrived of a line before the notebook closed its sending side, since it may have
 // been cut short. A blank has nothing to lose.
 pub fn check_unended_line(part: [u8]) {
   if not is_blank(part) { fail BadLine { reason: "the last line has no newline" } }

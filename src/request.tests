@@ -31,7 +31,7 @@ test "reuse is 0 unless the notebook gives a number up to 50" {
   ) fails BadLine { reason: "reuse must be 0 to 50" }
 }
 
-test "a malformed opening is refused" {
+test "a malformed opening is an error" {
   line = each(
     "",
     "term 0 1",
@@ -49,7 +49,7 @@ test "a malformed opening is refused" {
   expect parse_opening(line) fails BadLine { .. }
 }
 
-test "the largest opening fits in a line, and a larger one is refused" {
+test "the largest opening fits in a line, and a larger one is an error" {
   largest =
     "sequence from=1000000 tests=20 explore=50 reuse=50" + ", -{"9".repeat(1000)}".repeat(100)
   expect largest.size <= max_line_size
@@ -79,7 +79,7 @@ test "a term is allowed just when it's accepted, on each side of the limit" {
 
 const has_separators = "write numbers without thousands separators"
 
-test "a table's row is read as its numbers, or refused if any is grouped" (numbers: [Int]) {
+test "a table's row is read as its numbers, or is an error if any is grouped" (numbers: [Int]) {
   row = [7] + numbers.first_items(99)
   line = "sequence " + row.map(number => number.with_commas()).join(each(" ", ", ", "\t"))
   if row.all(number => -1000 < number < 1000) {
@@ -90,7 +90,7 @@ test "a table's row is read as its numbers, or refused if any is grouped" (numbe
 }
 
 // README.md's rule for doubtful commas, on a line that's given as each word with the gap before it.
-fn is_refused(pieces: [(Str, Str)]) -> Bool {
+fn breaks_comma_rule(pieces: [(Str, Str)]) -> Bool {
   first = pieces.find_where(((_, word)) => word.to_int() is not none) else panic("no terms")
   last = pieces.find_last_where(((_, word)) => word.to_int() is not none) else panic("no terms")
   is_spaced = pieces[first + 1..last + 1].any(((gap, _)) => gap.has(' ') or gap.has('\t'))
@@ -101,7 +101,7 @@ fn is_refused(pieces: [(Str, Str)]) -> Bool {
   })
 }
 
-test "any three words are refused by the rule for doubtful commas, or else each is read whole" {
+test "any three words are an error by the rule for doubtful commas, or else each is read whole" {
   words = ["42", "250", "050", "-25", "0250", "from=1"]
   gaps = [",", " ", "\t", ", ", " ,", ",,"]
   pieces: List<(Str, Str)> = [
@@ -114,7 +114,7 @@ test "any three words are refused by the rule for doubtful commas, or else each 
 
   for ending in ["", " ", ", tests=2"] {
     line = "sequence" + pieces.map(((gap, word)) => gap + word).join("") + ending
-    if is_refused(pieces) {
+    if breaks_comma_rule(pieces) {
       expect parse_opening(line) fails BadLine { reason: has_separators }
     } else {
       expect parse_opening(line).terms == integers(terms)
@@ -122,7 +122,7 @@ test "any three words are refused by the rule for doubtful commas, or else each 
   }
 }
 
-test "a line that isn't UTF-8 is refused" {
+test "an opening that isn't UTF-8 is an error" {
   expect parse_opening(concat(["sequence 1 ", [u8(0xff)]])) fails BadLine {
     reason: "the line isn't UTF-8",
   }

@@ -63,7 +63,7 @@ with server(), ThreadPoolExecutor(len(LARGEST) + 2) as pool:
     assert exploring.result() == (None, {})
     assert reusing.result() == ["polynomial"]
 
-    # Closing the sending side is a stop, and a term that it cuts short is refused.
+    # Closing the sending side is a stop, and a term that it cuts short gets an error.
     call, lines = waiting.pop()
     call.shutdown(socket.SHUT_WR)
     assert lines.readline() == "answer 1 untested polynomial a(n) = n^2 + 1\n"

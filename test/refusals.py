@@ -1,5 +1,5 @@
 #!/usr/bin/env python3
-"""Has the notebook's client compute terms that the built server refuses."""
+"""Has the notebook's client compute terms that the built server refuses, or that get an error."""
 from harness import ADDRESS, investigate, server
 
 NOT_A_TERM = "a term is an integer of at most 1000 digits"
