@@ -162,6 +162,7 @@ fn ask(edit connection: Connection, index: Int) -> Integer? {
   claim after Connection.read_line returned line { request.parse_reply(line, index) called }
   claim before Connection.read_line(_, _) { has_refused_slips() }
   claim if succeeds { has_refused_slips() }
+  claim if succeeds { request.parse_reply never returned :fatal(_) }
   claim if succeeds {
     after request.parse_reply returned :term(term) { result == some(term) }
   }
@@ -169,7 +170,7 @@ fn ask(edit connection: Connection, index: Int) -> Integer? {
   // What a close leaves of a line is checked before the close counts as a stop.
   claim if succeeds {
     after Connection.read_line(reading, _) failed :closed {
-      request.check_unended_reply(reading.buffered()) returned _
+      request.check_unended_reply(reading.buffered(), index) returned _
     }
   }
 
@@ -183,9 +184,11 @@ fn ask(edit connection: Connection, index: Int) -> Integer? {
   connection.send(output.need(index))
   var refusal_count = 0
   loop {
+    invariant output.refusal.calls.size == refusal_count <= max_refusals_per_term
+
     // A notebook that has closed its sending side may still be reading.
     line = next_line(edit connection) catch :closed {
-      request.check_unended_reply(connection.buffered())
+      request.check_unended_reply(connection.buffered(), index)
       return none
     }
 
@@ -193,10 +196,11 @@ fn ask(edit connection: Connection, index: Int) -> Integer? {
       :term(term) => return term
       :stop => return none
       :blank => {}
-      :slip(slip) => {
-        if refusal_count == max_refusals_per_term { fail slip }
+      :fatal(reason) => fail request.BadLine { reason }
+      :slip(reason) => {
+        if refusal_count == max_refusals_per_term { fail request.BadLine { reason } }
         refusal_count += 1
-        connection.send(output.refusal(slip.reason, index))
+        connection.send(output.refusal(reason, index))
       }
     }
   }

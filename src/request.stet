@@ -24,21 +24,27 @@ pub data Opening {
   terms: List<Integer> = [],
 }
 
-// What a notebook says when it has been asked for a term. A slip is a mistake that it can correct.
-pub type Reply = term(Integer) | stop | blank | slip(BadLine)
+// What a notebook says when it has been asked for a term. A slip is a mistake that it can correct,
+// and a fatal one ends the call. Each holds its reason.
+pub type Reply = term(Integer) | stop | blank | slip(Text) | fatal(Text)
 
-// The reason is sent to the notebook. It never quotes the line, which could hold anything.
+// A line that ends the call with an error.
 pub data BadLine { reason: Text }
+
+// A reason is sent to the notebook. It never quotes the line, which could hold anything.
+const not_utf8 = "the line isn't UTF-8"
+const not_a_term = "a term is an integer of at most {max_digits} digits"
 
 // Reads a line such as "sequence from=1 tests=2 1, 4, 9, 16".
 pub fn parse_opening(line: [u8]) -> Opening {
-  words = split_words(line)
+  words = split_words(line.utf8() else fail BadLine { reason: not_utf8 })
   if words.first() != "sequence" { fail BadLine { reason: "expected: sequence TERM TERM ..." } }
 
   var opening = Opening {}
   for word in words[1..] {
     match word.cut('=') {
-      (_, none) => opening.terms.push(parse_term(word))
+      (_, none) =>
+        opening.terms.push(parse_term(word) catch _ { fail BadLine { reason: not_a_term } })
       ("from", some(value)) => opening.first_index = parse_option("from", value, 0, max_first_index)
       ("tests", some(value)) => opening.required_tests = parse_option("tests", value, 1, max_tests)
       ("explore", some(value)) =>
@@ -82,24 +88,21 @@ fn is_doubtful_comma(line: [u8], at: Size) -> Bool {
 
 // A term has to name its index, so that a repeated or skipped one can't refute a good guess.
 pub fn parse_reply(line: [u8], asked_index: Int) -> Reply {
-  claim (succeeds and result is :blank) == is_blank(line)
+  claim (result is :blank) == is_blank(line)
 
-  if is_blank(line) { return :blank }
-  words = split_words(line) catch slip { return :slip(slip) }
-  match words {
-    ["term", index, value] if index.to_int() == asked_index => :term(parse_term(value) catch slip {
-      // An integer that's too long would be just as long the next time.
-      if is_integer(value) { fail slip }
-      return :slip(slip)
+  text = line.utf8() else return :slip(not_utf8)
+  if text.is_blank() { return :blank }
+  match split_words(text) {
+    ["term", index, value] if index.to_int() == asked_index => :term(parse_term(value) catch bad {
+      return match bad {
+        :not_an_integer => :slip(not_a_term)
+        // It would be just as long the next time.
+        :too_long => :fatal(not_a_term)
+      }
     })
     ["stop"] => :stop
-    else => :slip(BadLine { reason: "expected: term {asked_index} VALUE, or stop" })
+    else => :slip("expected: term {asked_index} VALUE, or stop")
   }
-}
-
-fn is_integer(word: Str) -> Bool {
-  unsigned = word.strip_prefix("-") else word.trim_prefix("+")
-  not unsigned.is_empty() and unsigned.bytes.all(byte => byte.is_digit())
 }
 
 pub fn is_blank(line: [u8]) -> Bool { line.utf8() is some(text) and text.is_blank() }
@@ -111,22 +114,23 @@ pub fn check_unended_line(part: [u8]) {
 }
 
 // Closing the sending side is a stop anyway, so `stop` can do without its newline.
-pub fn check_unended_reply(part: [u8]) {
-  words = split_words(part.trim()) catch BadLine { .. } { [] }
-  if words != ["stop"] { check_unended_line(part) }
+pub fn check_unended_reply(part: [u8], asked_index: Int) {
+  if parse_reply(part.trim(), asked_index) is not :stop { check_unended_line(part) }
 }
 
-fn split_words(line: [u8]) -> List<Str> {
-  text = line.utf8() else fail BadLine { reason: "the line isn't UTF-8" }
+fn split_words(text: Str) -> List<Str> {
   text.split_in(separators).filter(word => not word.is_empty())
 }
 
 // Whether a notebook that sent this term would have it accepted. The sign isn't a digit.
 pub fn is_allowed_term(term: Integer) -> Bool { term.magnitude.decimal().size <= max_digits }
 
+type BadTerm = not_an_integer | too_long
+
 fn parse_term(word: Str) -> Integer {
-  Integer.parse_decimal(word, max_digits)
-    else fail BadLine { reason: "a term is an integer of at most {max_digits} digits" }
+  unsigned = word.strip_prefix("-") else word.trim_prefix("+")
+  if unsigned.is_empty() or unsigned.skip(0, digits) < unsigned.size { fail BadTerm.not_an_integer }
+  Integer.parse_decimal(word, max_digits) else fail BadTerm.too_long
 }
 
 fn parse_option(name: Str, value: Str, low: Size, high: Size) -> Size {

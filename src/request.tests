@@ -73,7 +73,7 @@ test "a term is allowed just when it's accepted, on each side of the limit" {
   if size <= 1000 {
     expect parse_reply("term 3 {word}", 3) == :term(term)
   } else {
-    expect parse_reply("term 3 {word}", 3) fails BadLine { .. }
+    expect parse_reply("term 3 {word}", 3) == :fatal("a term is an integer of at most 1000 digits")
   }
 }
 
@@ -134,12 +134,11 @@ test "a reply is the term that was asked for, or stop" {
   expect parse_reply("", 8) == :blank
 
   line = each("34", "term 8", "term 7 34", "term 9 34", "term 8 34 55", "term 8 1,000", "stop 8")
-  expect parse_reply(line, 8) == :slip(BadLine { reason: "expected: term 8 VALUE, or stop" })
+  expect parse_reply(line, 8) == :slip("expected: term 8 VALUE, or stop")
 }
 
 test "a value that isn't an integer is a slip, however long it is" {
   long = "9".repeat(1001)
   value = each("1/2", "-", "+", "-+{long}", "--{long}", "{long}.0", "{long}-")
-  expect parse_reply("term 8 {value}", 8)
-    == :slip(BadLine { reason: "a term is an integer of at most 1000 digits" })
+  expect parse_reply("term 8 {value}", 8) == :slip("a term is an integer of at most 1000 digits")
 }

@@ -47,7 +47,7 @@ spec fn expects_allowed_term(inquiry: Inquiry) -> Bool {
 
 // Whether each slip so far was refused, for its own reason.
 spec fn has_refused_slips() -> Bool {
-  after request.parse_reply returned :slip(slip) { output.refusal(reason: slip.reason) called }
+  after request.parse_reply returned :slip(why) { output.refusal(reason: why) called }
     and after output.refusal returned lines { Connection.send(bytes: lines) called }
 }
 
