@@ -11,7 +11,7 @@ const max_reuse = 50
 // This leaves room for each term's sign and separator, and for the options.
 pub const max_line_size = max_opening_terms * (max_digits + 4) + 256
 
-const separators = ascii_set(" \t,")
+const spaces = ascii_set(" \t")
 const digits = ascii_set("0123456789")
 
 pub data Opening {
@@ -38,13 +38,17 @@ const not_a_term = "a term is an integer of at most {max_digits} digits"
 // Reads a line such as "sequence from=1 tests=2 1, 4, 9, 16".
 pub fn parse_opening(line: [u8]) -> Opening {
   words = split_words(line.utf8() else fail BadLine { reason: not_utf8 })
-  if words.first() != "sequence" { fail BadLine { reason: "expected: sequence TERM TERM ..." } }
+  if words.first()?.text != "sequence" {
+    fail BadLine { reason: "expected: sequence TERM TERM ..." }
+  }
 
-  var opening = Opening {}
+  var opening = Opening {}, runs_with_terms = Set<Int>()
   for word in words[1..] {
-    match word.cut('=') {
-      (_, none) =>
-        opening.terms.push(parse_term(word) catch _ { fail BadLine { reason: not_a_term } })
+    match word.text.cut('=') {
+      (_, none) => {
+        opening.terms.push(parse_term(word.text) catch _ { fail BadLine { reason: not_a_term } })
+        runs_with_terms.add(word.run)
+      }
       ("from", some(value)) => opening.first_index = parse_option("from", value, 0, max_first_index)
       ("tests", some(value)) => opening.required_tests = parse_option("tests", value, 1, max_tests)
       ("explore", some(value)) =>
@@ -54,7 +58,7 @@ pub fn parse_opening(line: [u8]) -> Opening {
     }
   }
 
-  if may_have_grouped_digits(line) {
+  if may_have_grouped_digits(line, are_terms_spaced: runs_with_terms.size > 1) {
     fail BadLine { reason: "write numbers without thousands separators" }
   }
 
@@ -67,18 +71,12 @@ pub fn parse_opening(line: [u8]) -> Opening {
 
 // A comma can also separate terms, as in "100,200,300". So a doubtful one is only taken for a
 // thousands separator if the terms are spaced too, or if it would give a term a leading zero.
-fn may_have_grouped_digits(line: [u8]) -> Bool {
-  are_terms_spaced = line.words().filter(part => has_term(part)).size > 1
+fn may_have_grouped_digits(line: [u8], are_terms_spaced: Bool) -> Bool {
   for at in 0..line.size {
     if is_doubtful_comma(line, at) and (are_terms_spaced or line[at + 1] == '0') { return true }
   }
 
   false
-}
-
-// Of an opening's well-formed words, only the terms don't start with a letter.
-fn has_term(part: [u8]) -> Bool {
-  part.split(',').any(word => word.first() is some(start) and not start.is_letter())
 }
 
 // Whether there's a comma here, with a digit before it and exactly three after it.
@@ -92,7 +90,7 @@ pub fn parse_reply(line: [u8], asked_index: Int) -> Reply {
 
   text = line.utf8() else return :slip(not_utf8)
   if text.is_blank() { return :blank }
-  match split_words(text) {
+  match split_words(text).map(word => word.text) {
     ["term", index, value] if index.to_int() == asked_index => :term(parse_term(value) catch bad {
       return match bad {
         :not_an_integer => :slip(not_a_term)
@@ -118,8 +116,18 @@ pub fn check_unended_reply(part: [u8], asked_index: Int) {
   if parse_reply(part.trim(), asked_index) is not :stop { check_unended_line(part) }
 }
 
-fn split_words(text: Str) -> List<Str> {
-  text.split_in(separators).filter(word => not word.is_empty())
+// Spaces and tabs cut a line into numbered runs, and commas cut a run into words.
+data Word { text: Str, run: Int }
+
+fn split_words(line: Str) -> List<Word> {
+  var words = List<Word>()
+  for run, part in line.split_in(spaces) {
+    for text in part.split(',') {
+      if not text.is_empty() { words.push(Word { text, run }) }
+    }
+  }
+
+  words
 }
 
 // Whether a notebook that sent this term would have it accepted. The sign isn't a digit.
