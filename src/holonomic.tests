@@ -1,51 +1,49 @@
-import ./helpers { integers, plain }
+import ./helpers { catalan, found, integers, plain, power_of_ten, quotient }
 import ./notation
 import ./relation { TooLarge }
-
-// The formula that's found, as the notebook would read it.
-fn found(values: [Int], first_index: Size = 0) -> Text {
-  notation.write(plain(fit(integers(values), first_index) else return "nothing", first_index))
-}
 
 const motzkin: List<Int> = [1, 1, 2, 4, 9, 21, 51, 127, 323, 835, 2188, 5798]
 const motzkin_rule = "a(n) = ((2*n + 1)*a(n-1) + (3*n - 3)*a(n-2))/(n + 2)"
 const derangements: List<Int> = [1, 0, 1, 2, 9, 44, 265, 1854, 14_833]
 
 test "a rule is in lowest terms, and each polynomial counts at the highest degree" {
-  expect found(motzkin) == "a(0) = 1, a(1) = 1, {motzkin_rule}"
-  expect found(derangements) == "a(0) = 1, a(1) = 0, a(n) = (n - 1)*a(n-1) + (n - 1)*a(n-2)"
+  expect found(:holonomic, motzkin) == "a(0) = 1, a(1) = 1, {motzkin_rule}"
+  expect found(:holonomic, derangements)
+    == "a(0) = 1, a(1) = 0, a(n) = (n - 1)*a(n-1) + (n - 1)*a(n-2)"
   expect fit(integers(each(motzkin, derangements)), 0)?.size() == 7
 }
 
 test "a rule needs two terms to spare, and later zeros don't count" {
-  expect found(derangements[..8]) == "nothing"
-  expect found([1, 0, 1, 0, 5, 0, 61, 0, 1385, 0, 50_521, 0, 2_702_765, 0, 199_360_981, 0])
-    == "nothing"
+  expect found(:holonomic, derangements[..8]) == "nothing"
+  expect found(:holonomic, [
+    1, 0, 1, 0, 5, 0, 61, 0, 1385, 0, 50_521, 0, 2_702_765, 0, 199_360_981, 0,
+  ]) == "nothing"
 
   pairings = [1, 0, 1, 0, 3, 0, 15, 0, 105, 0, 945, 0, 10_395, 0, 135_135]
-  expect found(pairings) == "a(0) = 1, a(1) = 0, a(n) = (n - 1)*a(n-2)"
-  expect found(pairings[..14]) == "nothing"
+  expect found(:holonomic, pairings) == "a(0) = 1, a(1) = 0, a(n) = (n - 1)*a(n-2)"
+  expect found(:holonomic, pairings[..14]) == "nothing"
 }
 
 test "up to three starting terms can be irregular" {
-  expect found([0, 0, 1, 2, 4, 8]) == "a(0) = 0, a(1) = 0, a(2) = 1, a(n) = 2*a(n-1)"
-  expect found([1, 1, 1, 3, 12, 60, 360, 2520], 1)
+  expect found(:holonomic, [0, 0, 1, 2, 4, 8]) == "a(0) = 0, a(1) = 0, a(2) = 1, a(n) = 2*a(n-1)"
+  expect found(:holonomic, [1, 1, 1, 3, 12, 60, 360, 2520], 1)
     == "a(1) = 1, a(2) = 1, a(3) = 1, a(n) = (n - 1)*a(n-1)"
-  expect found([7, 5, 3, 1, 2, 4, 8]) == "a(0) = 7, a(1) = 5, a(2) = 3, a(3) = 1, a(n) = 2*a(n-1)"
+  expect found(:holonomic, [7, 5, 3, 1, 2, 4, 8])
+    == "a(0) = 7, a(1) = 5, a(2) = 3, a(3) = 1, a(n) = 2*a(n-1)"
 
   // An equation of order 2 with a zero for P2 would have room for the fourth.
-  expect found([9, 7, 5, 3, 1, 2, 4, 8, 16]) == "nothing"
+  expect found(:holonomic, [9, 7, 5, 3, 1, 2, 4, 8, 16]) == "nothing"
 }
 
 test "a recurrence or a term ratio is left to its own method, and no larger rule is guessed" {
-  expect found([1, 1, 2, 5, 14, 42, 132, 429, 1430, 4862, 16_796, 58_786]) == "nothing"
-  expect found([0, 1, 1, 2, 3, 5, 8, 13, 21, 34, 55, 89]) == "nothing"
+  expect found(:holonomic, catalan) == "nothing"
+  expect found(:holonomic, [0, 1, 1, 2, 3, 5, 8, 13, 21, 34, 55, 89]) == "nothing"
 }
 
 test "a mistyped term isn't excused by Q being 0 there" {
   var values = List.filled_by(16, n => 1 << n)
   values[each(8, 15)] += 1
-  expect found(values) == "nothing"
+  expect found(:holonomic, values) == "nothing"
 }
 
 // The terms of n^degree * a(n) = a(n-1) + a(n-order), scaled so that they're integers.
@@ -56,7 +54,7 @@ fn terms_with(order: Size, degree: Size, count: Size) -> List<Integer> {
   var terms = List.filled_by(order, at => scale.mul_int(at * at + 1))
   for n in order..count {
     total = terms[n - 1].add(terms[n - order])
-    terms.push((total.div_rem_floor(Integer.from_int(n).pow(degree)) else panic("n is 0")).quotient)
+    terms.push(quotient(total, Integer.from_int(n).pow(degree)))
   }
 
   terms
@@ -80,7 +78,7 @@ test "terms that are multiples of the primes don't hide a rule" {
 }
 
 test "it only gives up if the rule that it would guess is too large" {
-  powers = List.filled_by(8, n => Integer.from_int(10).pow(2500 * n))
+  powers = List.filled_by(8, n => power_of_ten(2500 * n))
   expect fit(integers([7]) + powers, 0) fails TooLarge { .. }
   expect fit(powers, 0) is none
   expect fit(integers([7]) + powers + integers([7]), 0) is none

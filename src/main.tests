@@ -3,6 +3,7 @@ import big { Integer }
 import tasks
 import server/fakes
 import server/scenarios { checkpoint, close, send_sigterm, wait, write_bytes }
+import ./helpers { catalan, factorial, large_numbers, power_of_ten }
 import ./polynomial
 
 fn with_server(scenario: fn()) {
@@ -13,6 +14,8 @@ fn with_server(scenario: fn()) {
 fn send(name: Str, text: Str) -> List<Text> {
   write_bytes(name, text, 1s).bytes().utf8_lossy().lines().map(line => "{line}")
 }
+
+fn spaced(terms: [Int]) -> Text { terms.map(term => "{term}").join(" ") }
 
 test "a sequence that nothing explains ends with no answer" with scenarios {
   with_server(() => {
@@ -196,11 +199,6 @@ test "a prediction that isn't an integer is never rounded" with scenarios {
   })
 }
 
-// Six unrelated numbers, of up to 1,000 digits.
-fn large_numbers() -> List<Integer> {
-  [2, 3, 5, 7, 11, 13].map(base => Integer.from_int(base).pow(890))
-}
-
 test "a method says so when its formula is too large to find" with scenarios {
   with_server(() => {
     // The zeros make half of the equations trivial, so a recurrence fits any numbers between them.
@@ -287,14 +285,6 @@ test "commas and spaces can be mixed where no comma is doubtful" with scenarios 
     lines = send("b", "sequence 1,2,3, 4,5,6\n")
     expect lines.any(line => line.ends_with("polynomial a(n) = n + 1")) and lines.last() == "need 6"
   })
-}
-
-fn power_of_ten(exponent: Size) -> Integer { Integer.from_int(10).pow(exponent) }
-
-fn factorial(n: Int) -> Integer {
-  var product = Integer.from_int(1)
-  for factor in 2..=n { product = product.mul_int(factor) }
-  product
 }
 
 test "a call ends with its answer when the next term would have over 1,000 digits" with scenarios {
@@ -450,7 +440,7 @@ test "a holonomic formula can start irregularly" with scenarios {
 test "there's no holonomic guess for a term ratio, the partitions or a fit to zeros"
     with scenarios {
   with_server(() => {
-    expect send("a", "sequence 1 1 2 5 14 42 132 429 1430 4862 16796 58786\n")
+    expect send("a", "sequence {spaced(catalan)}\n")
       == ["guess 1 term_ratio a(0) = 1, a(n) = (4*n - 2)*a(n-1)/(n + 1)", "need 12"]
     expect send("b", "sequence 1 1 2 3 5 7 11 15 22 30 42 56\n") == ["done"]
     expect send("c", "sequence 1 0 1 0 5 0 61 0 1385 0 50521 0 2702765 0 199360981 0\n") == ["done"]
@@ -518,7 +508,7 @@ fn lines_of(kind: Str, lines: [Text]) -> List<Text> { lines.filter(line => line.
 
 test "twelve Catalan numbers can test their own formula" with scenarios {
   with_server(() => {
-    terms = "1 1 2 5 14 42 132 429 1430 4862 16796 58786"
+    terms = spaced(catalan)
     formula = "term_ratio a(0) = 1, a(n) = (4*n - 2)*a(n-1)/(n + 1)"
     lines = send("a", "sequence reuse=1 {terms}\n")
     expect lines[..5] == [

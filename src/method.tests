@@ -1,32 +1,13 @@
 import ./formula { Rule }
-import ./helpers { closed_form, integers, plain }
-import ./notation
+import ./helpers {
+  Index, Tiny, closed_form, found, integers, large_numbers, plain, power_of_ten, quotient, terms_of,
+}
 import ./plain_search { Shape }
 import ./polynomial
 import ./relation { TooLarge }
 
 type Small = Int where -9 <= it <= 9
 type Smalls = List<Small> where 1 <= it.size <= 5
-type Index = Int where 0 <= it <= 1_000_000
-
-// The formula that a method finds, as the notebook would read it.
-fn found(method: Method, values: [Int], first_index: Size = 0) -> Text {
-  notation.write(method.fit(integers(values), first_index) else return "nothing")
-}
-
-// The first `count` terms of a formula that always gives integers.
-fn terms_of(formula: Formula, count: Int) -> List<Integer> {
-  var terms = List<Integer>()
-  for _ in 0..count {
-    terms.push(formula.next(terms) else panic("the formula gives integers"))
-  }
-
-  terms
-}
-
-fn quotient(multiple: Integer, divisor: Integer) -> Integer {
-  (multiple.div_rem_truncated(divisor) else panic("the divisor is 0")).quotient
-}
 
 test "polynomials are found in lowest terms" {
   expect found(:polynomial, [0, 0]) == "a(n) = 0"
@@ -181,12 +162,12 @@ test "a ratio is found after one that's too large" {
 }
 
 test "a ratio gives up if its simplest formula is too large" {
-  terms = List.filled_by(4, n => Integer.from_int(10).pow(2500 * n))
+  terms = List.filled_by(4, n => power_of_ten(2500 * n))
   expect Method.term_ratio.fit(terms, 0) fails TooLarge { .. }
 }
 
 test "a term ratio doesn't give up on terms that go on after reaching 0" {
-  terms = List.filled_by(6, n => Integer.from_int(10).pow(2500 * n).mul_int([1, 4, 6, 4, 1, 0][n]))
+  terms = List.filled_by(6, n => power_of_ten(2500 * n).mul_int([1, 4, 6, 4, 1, 0][n]))
   expect Method.term_ratio.fit(terms, 0) fails TooLarge { .. }
   expect Method.term_ratio.fit(terms + integers([1]), 0) is none
 }
@@ -264,8 +245,6 @@ test "any interleaving of polynomials is recovered" (
   expect guess.fits(terms) and guess.size() <= hidden.size()
 }
 
-// With so few values, zeros, repeats and coincidences are common.
-type Tiny = Int where -2 <= it <= 2
 type Tinies = List<Tiny> where 1 <= it.size <= 14
 
 test "whatever a method returns fits the terms, with one to spare" (
@@ -437,7 +416,7 @@ test "a ratio that's too large is only given up on if it fits, however the terms
   set_time_limit(120s)
   var terms = integers(List.filled(zero_count, 0) + [1])
   for step in 1..=last_step {
-    factor = Integer.from_int(10).pow(2500).mul_int(last_step - step)
+    factor = power_of_ten(2500).mul_int(last_step - step)
     terms.push(terms[terms.size - 1].mul(factor))
   }
 
@@ -452,8 +431,7 @@ test "a ratio that's too large is only given up on if it fits, however the terms
 // A polynomial obeys many equations with large coefficients, and the terms determine few of them.
 test "the holonomic method gives up on a large polynomial just when it has a formula" {
   set_time_limit(120s)
-  coefficients = [2, 3, 5, 7, 11, 13].map(base => Integer.from_int(base).pow(890))
-  var terms = List.filled_by(each(11..=13), n => polynomial.evaluate(coefficients, n))
+  var terms = List.filled_by(each(11..=13), n => polynomial.evaluate(large_numbers(), n))
   if each(false, true) { terms[terms.size - 1] = terms[terms.size - 1].add_int(1) }
 
   if plain_search.smallest(:holonomic, terms, 0) is none {

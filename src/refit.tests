@@ -1,5 +1,5 @@
 import tasks
-import ./helpers { integers }
+import ./helpers { Tiny, catalan, integers, large_numbers }
 
 // How many of the last terms the method's guess can do without.
 fn reusable(method: Method, values: [Int], limit: Size = 50, first_index: Size = 0) -> Int {
@@ -9,7 +9,6 @@ fn reusable(method: Method, values: [Int], limit: Size = 50, first_index: Size =
 }
 
 test "a guess does without as many terms as it can, up to the limit" {
-  catalan = [1, 1, 2, 5, 14, 42, 132, 429, 1430, 4862, 16_796, 58_786]
   limit = each(0, 1, 6, 7, 8, 12, 50)
   expect reusable(:term_ratio, catalan, limit) == min(limit, 7)
 }
@@ -49,10 +48,7 @@ test "a strand that turns holonomic is still the same guess" {
 }
 
 test "a method that gives up hasn't made the guess" {
-  terms = [2, 3, 5, 7, 11, 13].flat_map(base => {
-    integers([0]) + [Integer.from_int(base).pow(890)]
-  }) + integers([0])
-
+  terms = large_numbers().flat_map(number => integers([0]) + [number]) + integers([0])
   expect Method.recurrence.fit(terms, 0) fails TooLarge { .. }
   expect not guesses(:recurrence, helpers.plain(helpers.recurrence([0], [1])), terms)
 }
@@ -64,14 +60,13 @@ test "a search that's interrupted says so, and doesn't pass for one that found n
   }) fails Interrupted {}
 }
 
-type Tiny = Int where -2 <= it <= 2
-type Tinies = List<Tiny> where 2 <= it.size <= 10
-type Few = Int where 0 <= it <= 8
+type FirstTerms = List<Tiny> where 2 <= it.size <= 10
+type UpToEight = Int where 0 <= it <= 8
 
 test "no count that's skipped would have given the guess" (
-  values: Tinies,
-  extra: Few,
-  first_index: Few,
+  values: FirstTerms,
+  extra: UpToEight,
+  first_index: UpToEight,
 ) {
   for method in Method.all {
     var terms = integers(values)

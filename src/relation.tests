@@ -1,4 +1,4 @@
-import ./helpers { integers }
+import ./helpers { integers, power_of_ten }
 
 // Looks for x and y with x * a(n-1) + y * a(n) = 0.
 fn ratio_of(terms: [Integer]) -> List<Integer>? {
@@ -33,14 +33,14 @@ test "any fraction is rebuilt from its residues" (top: i32, bottom: u32) {
 }
 
 test "coefficients may have 2,000 digits, and far larger ones are reported" {
-  first = Integer.from_int(10).pow(2000).sub_int(1)
+  first = power_of_ten(2000).sub_int(1)
   second = Integer.from_int(2).pow(6643)
   expect ratio_of([first, second]) == [second.neg(), first]
   expect ratio_of([first, second.shl(400)]) fails TooLarge { column_count: 2 }
 }
 
 test "unlucky primes don't use up the room for large coefficients" {
-  var first = Integer.from_int(10).pow(1900)
+  var first = power_of_ten(1900)
   for prime in leading_primes[..8] { first = first.mul_int(prime) }
   second = first.add_int(1)
   expect ratio_of([first, second]) == [second.neg(), first]
