@@ -6,16 +6,49 @@ import server/scenarios { checkpoint, close, send_sigterm, wait, write_bytes }
 import ./helpers { catalan, factorial, large_numbers, power_of_ten }
 import ./polynomial
 
-fn with_server(scenario: fn()) {
+pub fn with_server(scenario: fn()) {
   scenarios.run(main, settings: ["--listen", "127.0.0.1:8090"], scenario)
 }
 
 // Sends text on the named call, and returns the lines that arrive within a second.
-fn send(name: Str, text: Str) -> List<Text> {
+pub fn send(name: Str, text: Str) -> List<Text> {
   write_bytes(name, text, 1s).bytes().utf8_lossy().lines().map(line => "{line}")
 }
 
-fn spaced(terms: [Int]) -> Text { terms.map(term => "{term}").join(" ") }
+// Makes a call that sends the text and closes its sending side, and returns all that it gets.
+pub fn pipe(text: Str) -> List<Text> {
+  (received, _) = fakes.send_request(8090, text, true, 0)
+  received.lines().map(line => "{line}")
+}
+
+pub fn spaced(terms: [Int]) -> Text { terms.map(term => "{term}").join(" ") }
+
+pub fn lines_of(kind: Str, lines: [Text]) -> List<Text> {
+  lines.filter(line => line.starts_with(kind))
+}
+
+pub fn answer_in(lines: [Text]) -> Text { lines_of("answer", lines).first() else "" }
+
+// The method and formula of an answer. Its id is left out, since that depends on the race.
+pub fn answer_without_id(lines: [Text]) -> Text { answer_in(lines).words().list()[2..].join(" ") }
+
+// The methods and formulas that were guessed, in alphabetical order, since ids depend on the race.
+pub fn guesses_in(lines: [Text]) -> List<Text> {
+  lines_of("guess", lines).map(line => line.words().list()[2..].join(" ")).sorted()
+}
+
+pub const counting = "sequence 1 2 3\n"
+pub const counting_guessed: List<Text> = ["guess 1 polynomial a(n) = n + 1", "need 3"]
+
+// Four terms that only a polynomial explains.
+pub const squares = "sequence from=1 2 5 10 17\n"
+pub const squares_guessed: List<Text> = ["guess 1 polynomial a(n) = n^2 + 1", "need 5"]
+
+pub const moser = "polynomial a(n) = (n^4 - 6*n^3 + 23*n^2 - 18*n + 24)/24"
+
+pub const not_a_term = "a term is an integer of at most 1000 digits"
+
+pub fn expected_term(n: Int) -> Text { "expected: term {n} VALUE, or stop" }
 
 test "a sequence that nothing explains ends with no answer" with scenarios {
   with_server(() => {
@@ -28,7 +61,7 @@ test "a sequence that nothing explains ends with no answer" with scenarios {
 test "a bad opening ends the call with the reason" with scenarios {
   with_server(() => {
     received = write_bytes("a", "sequence 1 two\nsequence 1 2\n", 1s)
-    expect received.bytes() == "error a term is an integer of at most 1000 digits\n"
+    expect received.bytes() == "error {not_a_term}\n"
     expect received.is_closed()
     expect send("b", "1".repeat(110_000)) == ["error the line is too long"]
   })
@@ -54,14 +87,6 @@ test "a call that never opens is dropped" with scenarios {
     wait(2m)
     expect send("a", "") == ["error no whole line arrived in time"]
   })
-}
-
-// Four terms that only a polynomial explains.
-const squares = "sequence from=1 2 5 10 17\n"
-const squares_guessed: List<Text> = ["guess 1 polynomial a(n) = n^2 + 1", "need 5"]
-
-fn answer_in(lines: [Text]) -> Text {
-  lines.first_where(line => line.starts_with("answer")) else ""
 }
 
 test "a guess that predicts a fresh term is tested, and ends the call" with scenarios {
@@ -107,7 +132,7 @@ test "a term that's never asked for is ignored, even if it contradicts the answe
 test "a term for another index is refused, and refutes nothing" with scenarios {
   with_server(() => {
     expect send("a", squares) == squares_guessed
-    expect send("a", "term 4 17\n") == ["refused expected: term 5 VALUE, or stop", "need 5"]
+    expect send("a", "term 4 17\n") == ["refused {expected_term(5)}", "need 5"]
     expect answer_in(send("a", "term 5 26\n")) == "answer 1 tested polynomial a(n) = n^2 + 1"
   })
 }
@@ -170,7 +195,6 @@ test "a shutdown doesn't wait for a term" with scenarios {
 
 test "Moser's circle looks like doubling until a fresh term refutes that" with scenarios {
   with_server(() => {
-    moser = "polynomial a(n) = (n^4 - 6*n^3 + 23*n^2 - 18*n + 24)/24"
     expect send("a", "sequence from=1 1 2 4 8 16\n")
       == ["guess 1 recurrence a(1) = 1, a(n) = 2*a(n-1)", "need 6"]
     expect send("a", "term 6 31\n") == ["retract 1 6 32", "guess 2 {moser}", "need 7"]
@@ -187,7 +211,7 @@ test "a method with no guess races again, even while another's guess stands" wit
     )
 
     // That guess was fitted to a(4), so it's one test behind.
-    expect send("a", "term 5 6\n").filter(line => line.starts_with("tested")) == ["tested 1"]
+    expect lines_of("tested", send("a", "term 5 6\n")) == ["tested 1"]
   })
 }
 
@@ -222,9 +246,6 @@ test "an interleaving with an unexplained strand isn't reported as too large" wi
     expect send("a", "sequence from={each(0, 1)} {terms} 0 2\n") == ["done"]
   })
 }
-
-// The method and formula of an answer. Its id is left out, since that depends on the race.
-fn answer_without_id(lines: [Text]) -> Text { answer_in(lines).words().list()[2..].join(" ") }
 
 test "calls that race at once each get their own answer, whichever method finishes first"
     with scenarios {
@@ -261,7 +282,7 @@ test "a call asks for at most 50 terms, and then says that its answer is unteste
     cycle = [4, 9, 1]
     replies = List.filled_by(50, at => "term {at + 6} {cycle[at % 3]}\n").join("")
     lines = send("a", "sequence tests=20 4 9 1 4 9 1\n{replies}")
-    expect lines.count(line => line.starts_with("need")) == 50
+    expect lines_of("need", lines).size == 50
     expect answer_without_id(lines)
       == "untested interleaving a(3*n) = 4; a(3*n+1) = 9; a(3*n+2) = 1"
   })
@@ -274,7 +295,7 @@ test "commas alone can separate terms of three digits" with scenarios {
     expect send("a", "term 4 400\n").last() == "need 5"
     lines = send("a", "term 5 500\n")
     expect answer_in(lines) == "answer 1 tested polynomial a(n) = 100*n"
-    expect lines.first_where(line => line.starts_with("predict")) == "predict 6 600"
+    expect lines_of("predict", lines)[0] == "predict 6 600"
   })
 }
 
@@ -291,7 +312,7 @@ test "a call ends with its answer when the next term would have over 1,000 digit
   with_server(() => {
     terms = List.filled_by(12, at => "{factorial(at + 438)}").join(" ")
     lines = send("a", "sequence from=438 {terms}\n")
-    expect lines.count(line => line.starts_with("need")) == 0
+    expect lines_of("need", lines).size == 0
     expect lines[..2].map(line => line.words().list()[2]).sorted() == ["interleaving", "term_ratio"]
     expect answer_without_id([lines[2]]).starts_with("untested term_ratio")
     expect lines[3..]
@@ -331,9 +352,8 @@ test "a term's sign isn't one of its digits" with scenarios {
 
 test "a fresh term of over 1,000 digits gets an error" with scenarios {
   with_server(() => {
-    expect send("a", "sequence 1 2 3\n").last() == "need 3"
-    expect send("a", "term 3 {power_of_ten(1000)}\n")
-      == ["error a term is an integer of at most 1000 digits"]
+    expect send("a", counting) == counting_guessed
+    expect send("a", "term 3 {power_of_ten(1000)}\n") == ["error {not_a_term}"]
   })
 }
 
@@ -384,7 +404,7 @@ test "explored terms count towards the limit of 50" with scenarios {
     // The first term tests a guess, so only 49 of the rest are asked for.
     replies = List.filled_by(51, at => "term {at + 2} {Integer.from_int(at + 2).pow(at + 2)}\n")
     lines = send("a", "sequence explore=50 1 1\n{replies.join("")}")
-    expect lines.count(line => line.starts_with("need")) == 50
+    expect lines_of("need", lines).size == 50
     expect lines.last_items(2) == ["need 51", "done"]
   })
 }
@@ -394,14 +414,6 @@ test "a method that gives up doesn't stop the exploring" with scenarios {
     terms = large_numbers().map(number => "{number} 0").join(" ")
     expect send("a", "sequence explore=1 0 {terms}\n") == ["gave_up recurrence", "need 13"]
   })
-}
-
-// The methods and formulas that were guessed, in alphabetical order, since ids depend on the race.
-fn guesses_in(lines: [Text]) -> List<Text> {
-  lines
-    .filter(line => line.starts_with("guess"))
-    .map(line => line.words().list()[2..].join(" "))
-    .sorted()
 }
 
 test "the Motzkin numbers have a holonomic formula, which outlasts their polynomial"
@@ -504,8 +516,6 @@ test "the holonomic method says so when its formula is too large to find" with s
   })
 }
 
-fn lines_of(kind: Str, lines: [Text]) -> List<Text> { lines.filter(line => line.starts_with(kind)) }
-
 test "twelve Catalan numbers can test their own formula" with scenarios {
   with_server(() => {
     terms = spaced(catalan)
@@ -568,7 +578,6 @@ test "each guess that reused terms have tested says so once, whichever method fi
 
 test "a guess that's made after a fresh term reuses nothing" with scenarios {
   with_server(() => {
-    moser = "polynomial a(n) = (n^4 - 6*n^3 + 23*n^2 - 18*n + 24)/24"
     expect send("a", "sequence from=1 tests=2 reuse=1 1 2 4 8 16\n")
       == ["guess 1 recurrence a(1) = 1, a(n) = 2*a(n-1)", "need 6"]
     expect send("a", "term 6 31\n") == ["retract 1 6 32", "guess 2 {moser}", "need 7"]
@@ -607,8 +616,7 @@ test "a reuse that's out of range gets an error" with scenarios {
 test "a term that a guess needed is never reused, however many may be" with scenarios {
   with_server(() => {
     limit = each(1, 3, 50)
-    expect send("a", "sequence reuse={limit} 1 2 3\n")
-      == ["guess 1 polynomial a(n) = n + 1", "need 3"]
+    expect send("a", "sequence reuse={limit} 1 2 3\n") == counting_guessed
     expect send("b", "sequence reuse={limit} 1\n") == ["done"]
 
     // The last term is a test, but the one before it was the term to spare.
@@ -629,14 +637,6 @@ test "reused terms don't count towards the limit of 50" with scenarios {
   })
 }
 
-// Makes a call that sends the text and closes its sending side, and returns all that it gets.
-fn pipe(text: Str) -> List<Text> {
-  (received, _) = fakes.send_request(8090, text, true, 0)
-  received.lines().map(line => "{line}")
-}
-
-const no_newline = "error the last line has no newline"
-
 test "an opening with no newline gets an error, unless it's blank" with scenarios {
   with_server(() => {
     expect pipe(each("sequence 1 2 4 8 16", "stop")) == [no_newline]
@@ -644,6 +644,7 @@ test "an opening with no newline gets an error, unless it's blank" with scenario
   })
 }
 
+const no_newline = "error the last line has no newline"
 const doubling = "sequence 1 2 4 8 16\n"
 const doubling_guessed: List<Text> = ["guess 1 recurrence a(0) = 1, a(n) = 2*a(n-1)", "need 5"]
 
@@ -693,11 +694,9 @@ test "a call that opens like a browser's request is sent nothing" with scenarios
   })
 }
 
-const not_a_term = "a term is an integer of at most 1000 digits"
-
 test "a mistyped term is asked for again, and blank lines are skipped" with scenarios {
   with_server(() => {
-    expect send("a", "sequence 1 2 3\n") == ["guess 1 polynomial a(n) = n + 1", "need 3"]
+    expect send("a", counting) == counting_guessed
     expect send("a", "term 3 4.0\n") == ["refused {not_a_term}", "need 3"]
     expect send("a", "\n".repeat(5)) == []
     lines = send("a", "term 3 4\n")
@@ -711,7 +710,7 @@ test "a term that's sent twice is only one test" with scenarios {
     expect send("a", "sequence from=1 tests=2 1 4 9 16\n")
       == ["guess 1 polynomial a(n) = n^2", "need 5"]
     expect send("a", "term 5 25\n") == ["need 6"]
-    expect send("a", "term 5 25\n") == ["refused expected: term 6 VALUE, or stop", "need 6"]
+    expect send("a", "term 5 25\n") == ["refused {expected_term(6)}", "need 6"]
     lines = send("a", "term 6 36\n")
     expect lines[0] == "tested 1" and answer_in(lines) == "answer 1 tested polynomial a(n) = n^2"
     expect lines_of("predict", lines)[0] == "predict 7 49"
@@ -720,19 +719,19 @@ test "a term that's sent twice is only one test" with scenarios {
 
 test "the third slip for one term ends the call" with scenarios {
   with_server(() => {
-    expect send("a", "sequence tests=2 1 2 3\n") == ["guess 1 polynomial a(n) = n + 1", "need 3"]
+    expect send("a", "sequence tests=2 1 2 3\n") == counting_guessed
     for _ in 0..2 {
-      expect send("a", "x\n") == ["refused expected: term 3 VALUE, or stop", "need 3"]
+      expect send("a", "x\n") == ["refused {expected_term(3)}", "need 3"]
     }
 
     expect send("a", "term 3 4\n") == ["need 4"]
     for _ in 0..2 {
-      expect send("a", "x\n") == ["refused expected: term 4 VALUE, or stop", "need 4"]
+      expect send("a", "x\n") == ["refused {expected_term(4)}", "need 4"]
     }
 
     expect send("a", "\n") == []
     received = write_bytes("a", "x\n", 1s)
-    expect received.bytes() == "error expected: term 4 VALUE, or stop\n" and received.is_closed()
+    expect received.bytes() == "error {expected_term(4)}\n" and received.is_closed()
   })
 }
 
@@ -740,7 +739,7 @@ test "a slip uses up no exploring, and a term that's too long is no slip" with s
   with_server(() => {
     expect send("a", "sequence explore=1 1 2\n") == ["need 2"]
     expect send("a", "term 2 three\n") == ["refused {not_a_term}", "need 2"]
-    expect send("a", "term 2 3\n") == ["guess 1 polynomial a(n) = n + 1", "need 3"]
+    expect send("a", "term 2 3\n") == counting_guessed
     expect send("a", "term 3 {each("", "+", "-")}{power_of_ten(1000)}\n") == ["error {not_a_term}"]
   })
 }
@@ -788,7 +787,7 @@ type Blank = empty | spaces | crlf | no_break_space
 
 // The line, when a(n) has been asked for, and the reason why it's refused.
 fn Stray.line_and_reason(self, n: Int) -> (List<u8>, Text?) {
-  expected = "expected: term {n} VALUE, or stop"
+  expected = expected_term(n)
   match self {
     :blank(:empty) => ([], none)
     :blank(:spaces) => (concat([" \t "]), none)
@@ -845,7 +844,7 @@ test "asking again counts towards neither the limit of 50 nor explore" with scen
     lines = send("a", "sequence explore=50 3 1\n{replies.join("")}")
     expect lines
       == List.filled_by(50, at => at + 2).flat_map(n => {
-        refusal = "refused expected: term {n} VALUE, or stop"
+        refusal = "refused {expected_term(n)}"
         round: List<Text> = ["need {n}", refusal, "need {n}", refusal, "need {n}"]
         round
       }) + ["done"]
@@ -873,9 +872,6 @@ test "options may come between the terms, or after them" with scenarios {
       == ["tested 1", "answer 1 tested polynomial a(n) = n^2", "predict 7 49"]
   })
 }
-
-const counting = "sequence 1 2 3\n"
-const counting_guessed: List<Text> = ["guess 1 polynomial a(n) = n + 1", "need 3"]
 
 test "a reply may have commas, plus signs and leading zeros" with scenarios {
   with_server(() => {
@@ -906,7 +902,7 @@ test "a stop with no newline may have commas, but no other word" with scenarios 
 test "a close after two slips isn't a third" with scenarios {
   with_server(() => {
     slips = counting + "STOP\nx\n"
-    refusal: List<Text> = ["refused expected: term 3 VALUE, or stop", "need 3"]
+    refusal: List<Text> = ["refused {expected_term(3)}", "need 3"]
     refused = counting_guessed + refusal + refusal
     expect pipe(slips)[..7] == refused + ["answer 1 untested polynomial a(n) = n + 1"]
     expect pipe(slips + "term 3 4") == refused + [no_newline]
