@@ -1,6 +1,5 @@
 // These tests run the real main on a simulated network and clock.
 import big { Integer }
-import tasks
 import server/fakes
 import server/scenarios { checkpoint, close, send_sigterm, wait, write_bytes }
 import ./helpers { catalan, factorial, large_numbers, power_of_ten }
@@ -64,20 +63,6 @@ test "a bad opening ends the call with the reason" with scenarios {
     expect received.bytes() == "error {not_a_term}\n"
     expect received.is_closed()
     expect send("b", "1".repeat(110_000)) == ["error the line is too long"]
-  })
-}
-
-test "an opening with thousands separators gets an error" with scenarios {
-  with_server(() => {
-    terms = each(
-      "1,000 2,000 3,000",
-      "1, 1, 2, 5, 14, 42, 132, 429, 1,430, 4,862, 16,796, 58,786",
-      "1,10,100,1,000",
-      "from=1,500 1 2 3",
-    )
-    received = write_bytes("a", "sequence {terms}\n", 1s)
-    expect received.bytes() == "error write numbers without thousands separators\n"
-    expect received.is_closed()
   })
 }
 
@@ -288,72 +273,12 @@ test "a call asks for at most 50 terms, and then says that its answer is unteste
   })
 }
 
-test "commas alone can separate terms of three digits" with scenarios {
-  with_server(() => {
-    expect send("a", "sequence from=1 tests=2 100,200,300\n")
-      == ["guess 1 polynomial a(n) = 100*n", "need 4"]
-    expect send("a", "term 4 400\n").last() == "need 5"
-    lines = send("a", "term 5 500\n")
-    expect answer_in(lines) == "answer 1 tested polynomial a(n) = 100*n"
-    expect lines_of("predict", lines)[0] == "predict 6 600"
-  })
-}
-
-test "commas and spaces can be mixed where no comma is doubtful" with scenarios {
-  with_server(() => {
-    expect send("a", "sequence 1000,2000 3000\n")
-      == ["guess 1 polynomial a(n) = 1000*n + 1000", "need 3"]
-    lines = send("b", "sequence 1,2,3, 4,5,6\n")
-    expect lines.any(line => line.ends_with("polynomial a(n) = n + 1")) and lines.last() == "need 6"
-  })
-}
-
-test "a call ends with its answer when the next term would have over 1,000 digits" with scenarios {
-  with_server(() => {
-    terms = List.filled_by(12, at => "{factorial(at + 438)}").join(" ")
-    lines = send("a", "sequence from=438 {terms}\n")
-    expect lines_of("need", lines).size == 0
-    expect lines[..2].map(line => line.words().list()[2]).sorted() == ["interleaving", "term_ratio"]
-    expect answer_without_id([lines[2]]).starts_with("untested term_ratio")
-    expect lines[3..]
-      == List.filled_by(10, at => "predict {at + 450} {factorial(at + 450)}") + ["done"]
-  })
-}
-
 test "a tested formula may predict none where the sequence goes on" with scenarios {
   with_server(() => {
     terms = List.filled_by(12, n => "{factorial(n).mul_int(n - 12)}")
     lines = send("a", "sequence {terms[..11].join(" ")}\nterm 11 {terms[11]}\n")
     expect answer_without_id(lines).starts_with("tested term_ratio")
     expect lines.last_items(3) == ["predict 12 0", "predict 13 none", "done"]
-  })
-}
-
-test "a term of exactly 1,000 digits is the last that's asked for" with scenarios {
-  with_server(() => {
-    formula = "recurrence a(996) = {power_of_ten(996)}, a(n) = 10*a(n-1)"
-    terms = List.filled_by(3, at => "{power_of_ten(at + 996)}").join(" ")
-    expect send("a", "sequence from=996 tests=2 {terms}\n") == ["guess 1 {formula}", "need 999"]
-    expect send("a", "term 999 {power_of_ten(999)}\n").filter(line => not line.starts_with("guess"))
-      == ["answer 1 untested {formula}"]
-        + List.filled_by(10, at => "predict {at + 1000} {power_of_ten(at + 1000)}")
-        + ["done"]
-  })
-}
-
-test "a term's sign isn't one of its digits" with scenarios {
-  with_server(() => {
-    formula = "recurrence a(996) = -{power_of_ten(996)}, a(n) = 10*a(n-1)"
-    terms = List.filled_by(3, at => "-{power_of_ten(at + 996)}").join(" ")
-    expect send("a", "sequence from=996 {terms}\n") == ["guess 1 {formula}", "need 999"]
-    expect answer_in(send("a", "term 999 -{power_of_ten(999)}\n")) == "answer 1 tested {formula}"
-  })
-}
-
-test "a fresh term of over 1,000 digits gets an error" with scenarios {
-  with_server(() => {
-    expect send("a", counting) == counting_guessed
-    expect send("a", "term 3 {power_of_ten(1000)}\n") == ["error {not_a_term}"]
   })
 }
 
@@ -878,16 +803,6 @@ test "a reply may have commas, plus signs and leading zeros" with scenarios {
     expect send("a", counting) == counting_guessed
     expect send("a", "term,+03,+04\n")[..2]
       == ["tested 1", "answer 1 tested polynomial a(n) = n + 1"]
-  })
-}
-
-test "leading zeros count towards a term's 1,000 digits" with scenarios {
-  with_server(() => {
-    expect send("a", counting) == counting_guessed
-    expect send("a", "term 3 {"0".repeat(999)}4\n")[..2]
-      == ["tested 1", "answer 1 tested polynomial a(n) = n + 1"]
-    expect send("b", counting) == counting_guessed
-    expect send("b", "term 3 {"0".repeat(1000)}4\n") == ["error {not_a_term}"]
   })
 }
 

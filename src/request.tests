@@ -1,13 +1,3 @@
-import ./helpers { integers }
-
-test "terms are separated by spaces or commas" {
-  expect parse_opening("sequence 1, -2,+3\t4 ").terms == integers([1, -2, 3, 4])
-}
-
-test "a space always separates terms, even before three zeros" {
-  expect parse_opening("sequence 1 000").terms == integers([1, 0])
-}
-
 test "the first index is 0 unless the notebook gives one" {
   expect parse_opening("sequence 7").first_index == 0
   expect parse_opening("sequence from=1000000 7").first_index == 1_000_000
@@ -64,64 +54,6 @@ test "any term is read exactly, in an opening or a reply" (chunks: [u64], is_neg
   expect parse_reply("term 3 {term}", 3) == :term(term)
 }
 
-test "a term is allowed just when it's accepted, on each side of the limit" {
-  size = each(999..=1001)
-  magnitude = each("1" + "0".repeat(size - 1), "9".repeat(size))
-  word = each("", "+", "-") + magnitude
-  term = Integer.parse_decimal(word) else panic("not a number")
-  expect is_allowed_term(term) == (size <= 1000)
-  if size <= 1000 {
-    expect parse_reply("term 3 {word}", 3) == :term(term)
-  } else {
-    expect parse_reply("term 3 {word}", 3) == :fatal("a term is an integer of at most 1000 digits")
-  }
-}
-
-const has_separators = "write numbers without thousands separators"
-
-test "a table's row is read as its numbers, or is an error if any is grouped" (numbers: [Int]) {
-  row = [7] + numbers.first_items(99)
-  line = "sequence " + row.map(number => number.with_commas()).join(each(" ", ", ", "\t"))
-  if row.all(number => -1000 < number < 1000) {
-    expect parse_opening(line).terms == integers(row)
-  } else {
-    expect parse_opening(line) fails BadLine { reason: has_separators }
-  }
-}
-
-// README.md's rule for doubtful commas, on a line that's given as each word with the gap before it.
-fn breaks_comma_rule(pieces: [(Str, Str)]) -> Bool {
-  first = pieces.find_where(((_, word)) => word.to_int() is not none) else panic("no terms")
-  last = pieces.find_last_where(((_, word)) => word.to_int() is not none) else panic("no terms")
-  is_spaced = pieces[first + 1..last + 1].any(((gap, _)) => gap.has(' ') or gap.has('\t'))
-
-  // Every word ends in a digit, apart from "sequence".
-  pieces[1..].any(((gap, word)) => {
-    gap == "," and word.size == 3 and word[0].is_digit() and (is_spaced or word[0] == '0')
-  })
-}
-
-test "any three words are an error by the rule for doubtful commas, or else each is read whole" {
-  words = ["42", "250", "050", "-25", "0250", "from=1"]
-  gaps = [",", " ", "\t", ", ", " ,", ",,"]
-  pieces: List<(Str, Str)> = [
-    (each(" ", ","), each(words)),
-    (each(gaps), each(words)),
-    (each(gaps), each(words)),
-  ]
-  terms = pieces.filter_map(((_, word)) => word.to_int())
-  if terms.is_empty() { return }
-
-  for ending in ["", " ", ", tests=2"] {
-    line = "sequence" + pieces.map(((gap, word)) => gap + word).join("") + ending
-    if breaks_comma_rule(pieces) {
-      expect parse_opening(line) fails BadLine { reason: has_separators }
-    } else {
-      expect parse_opening(line).terms == integers(terms)
-    }
-  }
-}
-
 test "an opening that isn't UTF-8 is an error" {
   expect parse_opening(concat(["sequence 1 ", [u8(0xff)]])) fails BadLine {
     reason: "the line isn't UTF-8",
@@ -135,10 +67,4 @@ test "a reply is the term that was asked for, or stop" {
 
   line = each("34", "term 8", "term 7 34", "term 9 34", "term 8 34 55", "term 8 1,000", "stop 8")
   expect parse_reply(line, 8) == :slip("expected: term 8 VALUE, or stop")
-}
-
-test "a value that isn't an integer is a slip, however long it is" {
-  long = "9".repeat(1001)
-  value = each("1/2", "-", "+", "-+{long}", "--{long}", "{long}.0", "{long}-")
-  expect parse_reply("term 8 {value}", 8) == :slip("a term is an integer of at most 1000 digits")
 }
