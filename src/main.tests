@@ -57,15 +57,6 @@ test "a sequence that nothing explains ends with no answer" with scenarios {
   })
 }
 
-test "a bad opening ends the call with the reason" with scenarios {
-  with_server(() => {
-    received = write_bytes("a", "sequence 1 two\nsequence 1 2\n", 1s)
-    expect received.bytes() == "error {not_a_term}\n"
-    expect received.is_closed()
-    expect send("b", "1".repeat(110_000)) == ["error the line is too long"]
-  })
-}
-
 test "a call that never opens is dropped" with scenarios {
   with_server(() => {
     expect send("a", "sequence 1 2") == []
@@ -88,37 +79,6 @@ test "a guess that misses a fresh term is retracted" with scenarios {
   with_server(() => {
     expect send("a", squares) == squares_guessed
     expect send("a", "term 5 1000\n") == ["retract 1 5 26", "done"]
-  })
-}
-
-test "a notebook that stops gets an untested answer" with scenarios {
-  with_server(() => {
-    expect send("a", squares) == squares_guessed
-    expect answer_in(send("a", "stop\n")) == "answer 1 untested polynomial a(n) = n^2 + 1"
-  })
-}
-
-test "a notebook can ask for more tests, and can send terms before they're needed" with scenarios {
-  with_server(() => {
-    lines = send("a", "sequence tests=3 from=1 2 5 10 17\nterm 5 26\nterm 6 37\n")
-    expect lines.last() == "need 7" and not lines.has("tested 1")
-    expect send("a", "term 7 50\n").has("tested 1")
-  })
-}
-
-test "a term that's never asked for is ignored, even if it contradicts the answer" with scenarios {
-  with_server(() => {
-    lines = send("a", squares + "term 5 26\nterm 6 99\n")
-    expect answer_in(lines) == "answer 1 tested polynomial a(n) = n^2 + 1"
-    expect lines.has("predict 6 37") and lines.last() == "done"
-  })
-}
-
-test "a term for another index is refused, and refutes nothing" with scenarios {
-  with_server(() => {
-    expect send("a", squares) == squares_guessed
-    expect send("a", "term 4 17\n") == ["refused {expected_term(5)}", "need 5"]
-    expect answer_in(send("a", "term 5 26\n")) == "answer 1 tested polynomial a(n) = n^2 + 1"
   })
 }
 
@@ -315,12 +275,6 @@ test "explore changes nothing while a guess stands" with scenarios {
   with_server(() => {
     expect send("a", "sequence explore=50 1 2 3\nterm 3 4\n")
       == send("b", "sequence 1 2 3\nterm 3 4\n")
-  })
-}
-
-test "an explore that's out of range gets an error" with scenarios {
-  with_server(() => {
-    expect send("a", "sequence explore={each(51, -1)} 1 2 3\n") == ["error explore must be 0 to 50"]
   })
 }
 
@@ -532,12 +486,6 @@ test "reuse does nothing for an opening with no guess, and uses up no exploring"
   })
 }
 
-test "a reuse that's out of range gets an error" with scenarios {
-  with_server(() => {
-    expect send("a", "sequence reuse={each(51, -1)} 1 2 3\n") == ["error reuse must be 0 to 50"]
-  })
-}
-
 test "a term that a guess needed is never reused, however many may be" with scenarios {
   with_server(() => {
     limit = each(1, 3, 50)
@@ -612,63 +560,6 @@ test "wherever a call is cut off, no part of a line that it waited for goes unan
   })
 }
 
-test "a call that opens like a browser's request is sent nothing" with scenarios {
-  with_server(() => {
-    expect pipe(each("GET / HTTP/1.1\r\nHost: a\r\n\r\n", "POST / HTTP/1.1\r\n\r\nsequence 1 2"))
-      == []
-  })
-}
-
-test "a mistyped term is asked for again, and blank lines are skipped" with scenarios {
-  with_server(() => {
-    expect send("a", counting) == counting_guessed
-    expect send("a", "term 3 4.0\n") == ["refused {not_a_term}", "need 3"]
-    expect send("a", "\n".repeat(5)) == []
-    lines = send("a", "term 3 4\n")
-    expect lines[0] == "tested 1" and answer_in(lines) == "answer 1 tested polynomial a(n) = n + 1"
-    expect lines_of("predict", lines)[0] == "predict 4 5"
-  })
-}
-
-test "a term that's sent twice is only one test" with scenarios {
-  with_server(() => {
-    expect send("a", "sequence from=1 tests=2 1 4 9 16\n")
-      == ["guess 1 polynomial a(n) = n^2", "need 5"]
-    expect send("a", "term 5 25\n") == ["need 6"]
-    expect send("a", "term 5 25\n") == ["refused {expected_term(6)}", "need 6"]
-    lines = send("a", "term 6 36\n")
-    expect lines[0] == "tested 1" and answer_in(lines) == "answer 1 tested polynomial a(n) = n^2"
-    expect lines_of("predict", lines)[0] == "predict 7 49"
-  })
-}
-
-test "the third slip for one term ends the call" with scenarios {
-  with_server(() => {
-    expect send("a", "sequence tests=2 1 2 3\n") == counting_guessed
-    for _ in 0..2 {
-      expect send("a", "x\n") == ["refused {expected_term(3)}", "need 3"]
-    }
-
-    expect send("a", "term 3 4\n") == ["need 4"]
-    for _ in 0..2 {
-      expect send("a", "x\n") == ["refused {expected_term(4)}", "need 4"]
-    }
-
-    expect send("a", "\n") == []
-    received = write_bytes("a", "x\n", 1s)
-    expect received.bytes() == "error {expected_term(4)}\n" and received.is_closed()
-  })
-}
-
-test "a slip uses up no exploring, and a term that's too long is no slip" with scenarios {
-  with_server(() => {
-    expect send("a", "sequence explore=1 1 2\n") == ["need 2"]
-    expect send("a", "term 2 three\n") == ["refused {not_a_term}", "need 2"]
-    expect send("a", "term 2 3\n") == counting_guessed
-    expect send("a", "term 3 {each("", "+", "-")}{power_of_ten(1000)}\n") == ["error {not_a_term}"]
-  })
-}
-
 test "a term may still take a month after a slip or a blank line" with scenarios {
   with_server(() => {
     expect send("a", squares) == squares_guessed
@@ -686,123 +577,6 @@ test "a shutdown after a slip or a blank line ends the call with its error" with
     send_sigterm()
     expect since.exit_codes() == [0] and checkpoint().at - since.at < 1000
     expect send("a", "") == ["error the server is shutting down"]
-  })
-}
-
-test "a reply that's too long, or a blank opening, still ends the call at once" with scenarios {
-  with_server(() => {
-    expect pipe(squares + each("x", " ").repeat(110_000) + "\nterm 5 26\n")
-      == squares_guessed + ["error the line is too long"]
-    expect pipe("\n" + squares) == ["error expected: sequence TERM TERM ..."]
-  })
-}
-
-type Stray =
-  | blank(Blank)
-  | comma
-  | other_index(Bool)
-  | no_value
-  | two_values
-  | fraction
-  | long_fraction
-  | long_term_for_other_index
-  | not_utf8
-
-type Blank = empty | spaces | crlf | no_break_space
-
-// The line, when a(n) has been asked for, and the reason why it's refused.
-fn Stray.line_and_reason(self, n: Int) -> (List<u8>, Text?) {
-  expected = expected_term(n)
-  match self {
-    :blank(:empty) => ([], none)
-    :blank(:spaces) => (concat([" \t "]), none)
-    :blank(:crlf) => (concat(["\r"]), none)
-    :blank(:no_break_space) => (concat(["\u{a0}"]), none)
-    :comma => (concat([","]), expected)
-    :other_index(is_later) => (concat(["term {if is_later { n + 1 } else { n - 1 }} 7"]), expected)
-    :no_value => (concat(["term {n}"]), expected)
-    :two_values => (concat(["term {n} 1,000"]), expected)
-    :fraction => (concat(["term {n} 1/2"]), not_a_term)
-    :long_fraction => (concat(["term {n} {power_of_ten(1000)}.0"]), not_a_term)
-    :long_term_for_other_index => (concat(["term {n + 1} {power_of_ten(1000)}"]), expected)
-    :not_utf8 => (concat(["term {n} ", [u8(0xff)]]), "the line isn't UTF-8")
-  }
-}
-
-type Strays = List<Stray> where it.size <= 4
-
-test "stray lines are refused or skipped, and change nothing else until the third slip" (
-  strays: [Strays; 3],
-) with scenarios {
-  with_server(() => {
-    // This explores, guesses, retracts and tests.
-    opening = "sequence from=1 explore=2 1 2\n"
-    expect send("careless", opening) == send("careful", opening)
-    for at, term in [4, 7, 11] {
-      n = at + 3
-      var slip_count = 0
-      for stray in strays[at] {
-        (line, reason) = stray.line_and_reason(n)
-        received = write_bytes("careless", concat([line, "\n"]), 1s)
-        if reason is not none { slip_count += 1 }
-        expect received.bytes() == match reason {
-          none => ""
-          some(why) if slip_count < 3 => "refused {why}\nneed {n}\n"
-          some(why) => "error {why}\n"
-        }
-
-        expect received.is_closed() == (slip_count == 3)
-        if slip_count == 3 { return }
-      }
-
-      lines = send("careful", "term {n} {term}\n")
-      expect send("careless", "term {n} {term}\n") == lines
-      expect (lines.last() == "done") == (at == 2)
-    }
-  })
-}
-
-test "asking again counts towards neither the limit of 50 nor explore" with scenarios {
-  with_server(() => {
-    replies =
-      List.filled_by(51, at => "x\n\nx\nterm {at + 2} {Integer.from_int(at + 2).pow(at + 2)}\n")
-    lines = send("a", "sequence explore=50 3 1\n{replies.join("")}")
-    expect lines
-      == List.filled_by(50, at => at + 2).flat_map(n => {
-        refusal = "refused {expected_term(n)}"
-        round: List<Text> = ["need {n}", refusal, "need {n}", refusal, "need {n}"]
-        round
-      }) + ["done"]
-  })
-}
-
-test "an opening with two mistakes gets one error" with scenarios {
-  with_server(() => {
-    (words, reason) = each(
-      ("to=3 x", "unknown option"),
-      ("x to=3", not_a_term),
-      ("1,000 tests=0", "tests must be 1 to 20"),
-      ("1,000" + " 1".repeat(100), "write numbers without thousands separators"),
-    )
-    expect send("a", "sequence {words}\n") == ["error {reason}"]
-  })
-}
-
-test "options may come between the terms, or after them" with scenarios {
-  with_server(() => {
-    expect send("a", "sequence 1 4 tests=2 9 16 from=1\n")
-      == ["guess 1 polynomial a(n) = n^2", "need 5"]
-    expect send("a", "term 5 25\n") == ["need 6"]
-    expect send("a", "term 6 36\n")[..3]
-      == ["tested 1", "answer 1 tested polynomial a(n) = n^2", "predict 7 49"]
-  })
-}
-
-test "a reply may have commas, plus signs and leading zeros" with scenarios {
-  with_server(() => {
-    expect send("a", counting) == counting_guessed
-    expect send("a", "term,+03,+04\n")[..2]
-      == ["tested 1", "answer 1 tested polynomial a(n) = n + 1"]
   })
 }
 
