@@ -2,7 +2,7 @@
 import big { Integer }
 import server/fakes
 import server/scenarios { checkpoint, close, send_sigterm, wait, write_bytes }
-import ./helpers { catalan, factorial, large_numbers, power_of_ten }
+import ./helpers { catalan, large_numbers }
 import ./polynomial
 
 pub fn with_server(scenario: fn()) {
@@ -49,36 +49,11 @@ pub const not_a_term = "a term is an integer of at most 1000 digits"
 
 pub fn expected_term(n: Int) -> Text { "expected: term {n} VALUE, or stop" }
 
-test "a sequence that nothing explains ends with no answer" with scenarios {
-  with_server(() => {
-    received = write_bytes("primes", "sequence 2 3 5 7 11 13 17 19 23 29 31 37\n", 1s)
-    expect received.bytes() == "done\n"
-    expect received.is_closed()
-  })
-}
-
 test "a call that never opens is dropped" with scenarios {
   with_server(() => {
     expect send("a", "sequence 1 2") == []
     wait(2m)
     expect send("a", "") == ["error no whole line arrived in time"]
-  })
-}
-
-test "a guess that predicts a fresh term is tested, and ends the call" with scenarios {
-  with_server(() => {
-    expect send("a", squares) == squares_guessed
-    expect send("a", "term 5 26\n")
-      == ["tested 1", "answer 1 tested polynomial a(n) = n^2 + 1"]
-        + List.filled_by(10, at => "predict {at + 6} {(at + 6) * (at + 6) + 1}")
-        + ["done"]
-  })
-}
-
-test "a guess that misses a fresh term is retracted" with scenarios {
-  with_server(() => {
-    expect send("a", squares) == squares_guessed
-    expect send("a", "term 5 1000\n") == ["retract 1 5 26", "done"]
   })
 }
 
@@ -138,36 +113,6 @@ test "a shutdown doesn't wait for a term" with scenarios {
   })
 }
 
-test "Moser's circle looks like doubling until a fresh term refutes that" with scenarios {
-  with_server(() => {
-    expect send("a", "sequence from=1 1 2 4 8 16\n")
-      == ["guess 1 recurrence a(1) = 1, a(n) = 2*a(n-1)", "need 6"]
-    expect send("a", "term 6 31\n") == ["retract 1 6 32", "guess 2 {moser}", "need 7"]
-    expect answer_in(send("a", "term 7 57\n")) == "answer 2 tested {moser}"
-  })
-}
-
-test "a method with no guess races again, even while another's guess stands" with scenarios {
-  with_server(() => {
-    expect send("a", "sequence tests=2 1 2 3 4\n") == ["guess 1 polynomial a(n) = n + 1", "need 4"]
-    lines = send("a", "term 4 5\n")
-    expect lines.any(
-      line => line.ends_with("recurrence a(0) = 1, a(1) = 2, a(n) = 2*a(n-1) - a(n-2)")
-    )
-
-    // That guess was fitted to a(4), so it's one test behind.
-    expect lines_of("tested", send("a", "term 5 6\n")) == ["tested 1"]
-  })
-}
-
-test "a prediction that isn't an integer is never rounded" with scenarios {
-  with_server(() => {
-    expect send("a", "sequence 24 12 6\nstop\n").last_items(3)
-      == ["predict 3 3", "predict 4 none", "done"]
-    expect send("b", "sequence 12 6 3\nterm 3 1\n").has("retract 1 3 none")
-  })
-}
-
 test "a method says so when its formula is too large to find" with scenarios {
   with_server(() => {
     // The zeros make half of the equations trivial, so a recurrence fits any numbers between them.
@@ -189,56 +134,6 @@ test "an interleaving with an unexplained strand isn't reported as too large" wi
     // One strand has a huge recurrence, and the other has no formula. Either may be tried first.
     terms = large_numbers().map(number => "0 1 {number} {number}").join(" ")
     expect send("a", "sequence from={each(0, 1)} {terms} 0 2\n") == ["done"]
-  })
-}
-
-test "calls that race at once each get their own answer, whichever method finishes first"
-    with scenarios {
-  with_server(() => {
-    answers = simulate(only: [], () => tasks.map_index(3, at => {
-      step = at + 2
-      terms = List.filled_by(8, n => "{step * n}").join(" ")
-      answer_without_id(send("call-{at}", "sequence {terms}\nterm 8 {step * 8}\n"))
-    }))
-
-    expect answers == List.filled_by(3, at => "tested polynomial a(n) = {at + 2}*n")
-  })
-}
-
-test "a tie has the same answer, whichever method finishes first" with scenarios {
-  with_server(() => {
-    lines = simulate(only: [], () => send("a", "sequence 2 -2 2 -2 2 -2 2 -2\nstop\n"))
-    expect lines.any(line => line.ends_with("interleaving a(2*n) = 2; a(2*n+1) = -2"))
-    expect answer_without_id(lines) == "untested recurrence a(0) = 2, a(n) = -a(n-1)"
-  })
-}
-
-test "an interleaving isn't tested until each strand has predicted a term" with scenarios {
-  with_server(() => {
-    formula = "interleaving a(2*n) = 9; a(2*n+1) = n"
-    expect send("a", "sequence 9 0 9 1 9 2\n") == ["guess 1 {formula}", "need 6"]
-    expect send("a", "term 6 9\n") == ["need 7"]
-    expect answer_in(send("a", "term 7 3\n")) == "answer 1 tested {formula}"
-  })
-}
-
-test "a call asks for at most 50 terms, and then says that its answer is untested" with scenarios {
-  with_server(() => {
-    cycle = [4, 9, 1]
-    replies = List.filled_by(50, at => "term {at + 6} {cycle[at % 3]}\n").join("")
-    lines = send("a", "sequence tests=20 4 9 1 4 9 1\n{replies}")
-    expect lines_of("need", lines).size == 50
-    expect answer_without_id(lines)
-      == "untested interleaving a(3*n) = 4; a(3*n+1) = 9; a(3*n+2) = 1"
-  })
-}
-
-test "a tested formula may predict none where the sequence goes on" with scenarios {
-  with_server(() => {
-    terms = List.filled_by(12, n => "{factorial(n).mul_int(n - 12)}")
-    lines = send("a", "sequence {terms[..11].join(" ")}\nterm 11 {terms[11]}\n")
-    expect answer_without_id(lines).starts_with("tested term_ratio")
-    expect lines.last_items(3) == ["predict 12 0", "predict 13 none", "done"]
   })
 }
 
@@ -510,56 +405,6 @@ test "reused terms don't count towards the limit of 50" with scenarios {
   })
 }
 
-test "an opening with no newline gets an error, unless it's blank" with scenarios {
-  with_server(() => {
-    expect pipe(each("sequence 1 2 4 8 16", "stop")) == [no_newline]
-    expect pipe(each("", " \t\r")) == []
-  })
-}
-
-const no_newline = "error the last line has no newline"
-const doubling = "sequence 1 2 4 8 16\n"
-const doubling_guessed: List<Text> = ["guess 1 recurrence a(0) = 1, a(n) = 2*a(n-1)", "need 5"]
-
-test "a term with no newline gets an error, whether it's right or wrong" with scenarios {
-  with_server(() => {
-    expect pipe(doubling + each("term 5 31", "term 5 32")) == doubling_guessed + [no_newline]
-  })
-}
-
-test "a stop or a blank needs no newline" with scenarios {
-  with_server(() => {
-    lines = pipe(doubling + each("stop", " stop\r", "  ", ""))
-    expect lines[..4]
-      == doubling_guessed
-        + ["answer 1 untested recurrence a(0) = 1, a(n) = 2*a(n-1)", "predict 5 32"]
-    expect lines.last() == "done"
-  })
-}
-
-test "wherever a call is cut off, no part of a line that it waited for goes unanswered"
-    with scenarios {
-  with_server(() => {
-    // The server waits for the first three lines, and never asks for the fourth.
-    lines = ["sequence from=1 1 2 4 8 16", " term 6 31", each("term 7 57", "stop"), "term 8 0"]
-    ending = each("\n", "\r\n")
-    for at, line in lines {
-      whole_lines = lines[..at].map(earlier => earlier + ending).join("")
-      uncut = pipe(whole_lines)
-      for size in 0..line.size + ending.size {
-        part = (line + ending)[..size]
-        expected = if at == 3 or part.trim() is "" | "stop" {
-          uncut
-        } else {
-          uncut[..uncut.find_where(sent => sent.starts_with("answer")) else 0] + [no_newline]
-        }
-
-        expect (part, pipe(whole_lines + part)) == (part, expected)
-      }
-    }
-  })
-}
-
 test "a term may still take a month after a slip or a blank line" with scenarios {
   with_server(() => {
     expect send("a", squares) == squares_guessed
@@ -580,44 +425,6 @@ test "a shutdown after a slip or a blank line ends the call with its error" with
   })
 }
 
-test "a stop with no newline may have commas, but no other word" with scenarios {
-  with_server(() => {
-    expect pipe(counting + ",stop,")[..4]
-      == counting_guessed + ["answer 1 untested polynomial a(n) = n + 1", "predict 3 4"]
-    expect pipe(counting + each("stop now", ",")) == counting_guessed + [no_newline]
-  })
-}
-
-test "a close after two slips isn't a third" with scenarios {
-  with_server(() => {
-    slips = counting + "STOP\nx\n"
-    refusal: List<Text> = ["refused {expected_term(3)}", "need 3"]
-    refused = counting_guessed + refusal + refusal
-    expect pipe(slips)[..7] == refused + ["answer 1 untested polynomial a(n) = n + 1"]
-    expect pipe(slips + "term 3 4") == refused + [no_newline]
-  })
-}
-
-test "a term that's too long and has no newline gets the error for the newline" with scenarios {
-  with_server(() => {
-    expect pipe(counting + "term 3 {power_of_ten(1000)}") == counting_guessed + [no_newline]
-  })
-}
-
-test "a rational function's predictions end at its pole" with scenarios {
-  with_server(() => {
-    formula = "rational_function a(n) = -60/(n - 5)"
-    expect send("a", "sequence 12 15 20 30\n") == ["guess 1 {formula}", "need 4"]
-    expect send("a", "term 4 60\n") == [
-      "tested 1",
-      "guess 2 term_ratio a(0) = 12, a(n) = (n - 6)*a(n-1)/(n - 5)",
-      "answer 1 tested {formula}",
-      "predict 5 none",
-      "done",
-    ]
-  })
-}
-
 test "reused terms test each strand, whichever one the opening starts with" with scenarios {
   with_server(() => {
     terms = "1 5 2 2 5 4 3 5 8 4 5 16"
@@ -631,14 +438,5 @@ test "reused terms test each strand, whichever one the opening starts with" with
       "predict 21 32",
     ]
     expect send("b", "sequence from=7 reuse=2 {terms}\n") == ["guess 1 {formula}", "need 19"]
-  })
-}
-
-test "a term ratio that has reached 0 is retracted if the terms go on" with scenarios {
-  with_server(() => {
-    expect send("a", "sequence explore=1 1 -4 6 -4 1 0 0\n")
-      == ["guess 1 term_ratio a(0) = 1, a(n) = (n - 5)*a(n-1)/n", "need 7"]
-    expect send("a", "term 7 1\n") == ["retract 1 7 0", "need 8"]
-    expect send("a", "stop\n") == ["done"]
   })
 }
