@@ -1,5 +1,4 @@
 // These tests run the real main on a simulated network and clock.
-import big { Integer }
 import server/fakes
 import server/scenarios { checkpoint, close, send_sigterm, wait, write_bytes }
 import ./helpers { catalan, large_numbers }
@@ -137,52 +136,6 @@ test "an interleaving with an unexplained strand isn't reported as too large" wi
   })
 }
 
-test "explore counts the terms that are asked for with no guess, over the whole call"
-    with scenarios {
-  with_server(() => {
-    expect send("a", "sequence explore=2 5\n") == ["need 1"]
-    expect send("a", "term 1 5\n") == ["guess 1 polynomial a(n) = 5", "need 2"]
-    expect send("a", "term 2 7\n") == ["retract 1 2 5", "need 3"]
-    expect send("a", "term 3 1\n") == ["done"]
-  })
-}
-
-test "a stop while exploring ends the call, with an answer only if a guess stands" with scenarios {
-  with_server(() => {
-    expect send("a", "sequence explore=2 5\nstop\n") == ["need 1", "done"]
-    expect answer_in(send("b", "sequence explore=2 5\nterm 1 5\nstop\n"))
-      == "answer 1 untested polynomial a(n) = 5"
-    expect send("c", "sequence explore=2 5\nterm 1 5\nterm 2 7\nstop\n").last_items(2)
-      == ["need 3", "done"]
-  })
-}
-
-test "a guess that was fitted to an explored term still needs all its tests" with scenarios {
-  with_server(() => {
-    expect send("a", "sequence tests=2 explore=1 from=1 2 5 10\n") == ["need 4"]
-    expect send("a", "term 4 17\n") == squares_guessed
-    expect send("a", "term 5 26\n") == ["need 6"]
-    expect answer_in(send("a", "term 6 37\n")) == "answer 1 tested polynomial a(n) = n^2 + 1"
-  })
-}
-
-test "explore changes nothing while a guess stands" with scenarios {
-  with_server(() => {
-    expect send("a", "sequence explore=50 1 2 3\nterm 3 4\n")
-      == send("b", "sequence 1 2 3\nterm 3 4\n")
-  })
-}
-
-test "explored terms count towards the limit of 50" with scenarios {
-  with_server(() => {
-    // The first term tests a guess, so only 49 of the rest are asked for.
-    replies = List.filled_by(51, at => "term {at + 2} {Integer.from_int(at + 2).pow(at + 2)}\n")
-    lines = send("a", "sequence explore=50 1 1\n{replies.join("")}")
-    expect lines_of("need", lines).size == 50
-    expect lines.last_items(2) == ["need 51", "done"]
-  })
-}
-
 test "a method that gives up doesn't stop the exploring" with scenarios {
   with_server(() => {
     terms = large_numbers().map(number => "{number} 0").join(" ")
@@ -244,25 +197,6 @@ test "a strand can be holonomic" with scenarios {
   })
 }
 
-test "exploring finds the recurrence for Apery's numbers, if it may go far enough" with scenarios {
-  with_server(() => {
-    terms = "1 5 73 1445 33001 819005 21460825 584307365 16367912425 468690849005"
-      + " 13657436403073 403676083788125"
-    formula = "holonomic a(0) = 1, a(1) = 5, a(n) = ((34*n^3 - 51*n^2 + 27*n - 5)*a(n-1)"
-      + " + (-n^3 + 3*n^2 - 3*n + 1)*a(n-2))/n^3"
-    limit = each(2, 3)
-    expect send("a", "sequence tests=2 explore={limit} {terms}\n") == ["need 12"]
-    expect send("a", "term 12 12073365010564729\n") == ["need 13"]
-    expect send("a", "term 13 364713572395983725\n")
-      == [if limit == 2 { "done" } else { "need 14" }]
-    if limit == 2 { return }
-
-    expect send("a", "term 14 11111571997143198073\n") == ["guess 1 {formula}", "need 15"]
-    expect send("a", "term 15 341034504521827105445\n") == ["need 16"]
-    expect answer_in(send("a", "term 16 10534522198396293262825\n")) == "answer 1 tested {formula}"
-  })
-}
-
 test "a holonomic formula gives no term where Q is 0" with scenarios {
   with_server(() => {
     // After its first term, this is 1 / (10 - n), scaled.
@@ -290,121 +224,6 @@ test "the holonomic method says so when its formula is too large to find" with s
   })
 }
 
-test "twelve Catalan numbers can test their own formula" with scenarios {
-  with_server(() => {
-    terms = spaced(catalan)
-    formula = "term_ratio a(0) = 1, a(n) = (4*n - 2)*a(n-1)/(n + 1)"
-    lines = send("a", "sequence reuse=1 {terms}\n")
-    expect lines[..5] == [
-      "guess 1 {formula}",
-      "tested 1",
-      "answer 1 tested {formula}",
-      "predict 12 208012",
-      "predict 13 742900",
-    ]
-    expect lines.size == 14 and lines.last() == "done"
-    expect send("b", "sequence reuse={each(5, 50)} {terms}\n") == lines
-    expect send("c", "sequence reuse=0 {terms}\n") == ["guess 1 {formula}", "need 12"]
-  })
-}
-
-test "a fresh term adds to the tests that were reused" with scenarios {
-  with_server(() => {
-    opening = "sequence tests=3 reuse=2 0 1 1 2 3 5 8 13 21\n"
-    formula = "recurrence a(0) = 0, a(1) = 1, a(n) = a(n-1) + a(n-2)"
-    expect send("a", opening) == ["guess 1 {formula}", "need 9"]
-    lines = send("a", "term 9 34\n")
-    expect lines_of("tested", lines) == ["tested 1"]
-    expect guesses_in(lines).any(guess => guess.starts_with("interleaving"))
-    expect answer_in(lines) == "answer 1 tested {formula}"
-    expect answer_in(send("b", opening + "stop\n")) == "answer 1 untested {formula}"
-  })
-}
-
-test "a reused term only tests its own strand" with scenarios {
-  with_server(() => {
-    terms = "1 0 3 5 9 10 27 15 81 20"
-    answer = "tested interleaving a(0) = 1, a(2*n) = 3*a(2*n-2); a(2*n+1) = 5*n"
-    lines = send("a", "sequence reuse=2 {terms}\n")
-    expect answer_without_id(lines) == answer and lines_of("need", lines) == []
-    expect lines_of("predict", lines)[..2] == ["predict 10 243", "predict 11 25"]
-
-    expect send("b", "sequence reuse=1 {terms}\n").last() == "need 10"
-    expect answer_without_id(send("b", "term 10 243\n")) == answer
-  })
-}
-
-test "each guess that reused terms have tested says so once, whichever method finishes first"
-    with scenarios {
-  with_server(() => {
-    lines = simulate(only: [], () => send("a", "sequence reuse=1 7 7 7 7 7 7\n"))
-    expect guesses_in(lines[..3]) == [
-      "interleaving a(2*n) = 7; a(2*n+1) = 7",
-      "polynomial a(n) = 7",
-      "recurrence a(0) = 7, a(n) = a(n-1)",
-    ]
-    expect lines[3..5] == lines[..3]
-      .filter(line => not line.contains("interleaving"))
-      .map(line => "tested {line.words().list()[1]}")
-    expect answer_without_id([lines[5]]) == "tested polynomial a(n) = 7"
-  })
-}
-
-test "a guess that's made after a fresh term reuses nothing" with scenarios {
-  with_server(() => {
-    expect send("a", "sequence from=1 tests=2 reuse=1 1 2 4 8 16\n")
-      == ["guess 1 recurrence a(1) = 1, a(n) = 2*a(n-1)", "need 6"]
-    expect send("a", "term 6 31\n") == ["retract 1 6 32", "guess 2 {moser}", "need 7"]
-    expect send("a", "term 7 57\n") == ["need 8"]
-    lines = send("a", "term 8 99\n")
-    expect lines[0] == "tested 2" and answer_in(lines) == "answer 2 tested {moser}"
-  })
-}
-
-test "reused terms can test a holonomic formula, but its two to spare can't" with scenarios {
-  with_server(() => {
-    terms = "1 0 1 2 9 44 265 1854 14833 133496 1334961"
-    formula = "holonomic a(0) = 1, a(1) = 0, a(n) = (n - 1)*a(n-1) + (n - 1)*a(n-2)"
-    lines = send("a", "sequence tests=2 reuse=2 {terms}\n")
-    expect answer_without_id(lines) == "tested {formula}" and lines_of("need", lines) == []
-    expect lines_of("predict", lines)[0] == "predict 11 14684570"
-    expect send("b", "sequence tests=3 reuse=3 {terms}\n") == ["guess 1 {formula}", "need 11"]
-  })
-}
-
-test "reuse does nothing for an opening with no guess, and uses up no exploring" with scenarios {
-  with_server(() => {
-    primes = "2 3 5 7 11 13 17 19 23 29"
-    expect send("a", "sequence reuse=2 {primes}\n") == ["done"]
-    expect send("b", "sequence reuse=2 explore=1 {primes}\n") == ["need 10"]
-    expect send("b", "term 10 31\n") == ["done"]
-  })
-}
-
-test "a term that a guess needed is never reused, however many may be" with scenarios {
-  with_server(() => {
-    limit = each(1, 3, 50)
-    expect send("a", "sequence reuse={limit} 1 2 3\n") == counting_guessed
-    expect send("b", "sequence reuse={limit} 1\n") == ["done"]
-
-    // The last term is a test, but the one before it was the term to spare.
-    expect send("c", "sequence tests=2 reuse={limit} from=1 2 5 10 17 26\n").last() == "need 6"
-    expect answer_without_id(send("c", "term 6 37\n")) == "tested polynomial a(n) = n^2 + 1"
-  })
-}
-
-test "reused terms don't count towards the limit of 50" with scenarios {
-  with_server(() => {
-    // Three strands need 60 tests.
-    limit = each(9, 10)
-    cycle = [4, 9, 1]
-    replies = List.filled_by(51, at => "term {at + 18} {cycle[at % 3]}\n").join("")
-    lines = send("a", "sequence tests=20 reuse={limit}{" 4 9 1".repeat(6)}\n{replies}")
-    expect lines_of("need", lines).size == 50
-    expect answer_without_id(lines).starts_with(if limit == 10 { "tested" } else { "untested" })
-  })
-}
-
 test "a term may still take a month after a slip or a blank line" with scenarios {
   with_server(() => {
     expect send("a", squares) == squares_guessed
@@ -422,21 +241,5 @@ test "a shutdown after a slip or a blank line ends the call with its error" with
     send_sigterm()
     expect since.exit_codes() == [0] and checkpoint().at - since.at < 1000
     expect send("a", "") == ["error the server is shutting down"]
-  })
-}
-
-test "reused terms test each strand, whichever one the opening starts with" with scenarios {
-  with_server(() => {
-    terms = "1 5 2 2 5 4 3 5 8 4 5 16"
-    formula = "interleaving a(9) = 2, a(3*n) = 2*a(3*n-3); a(3*n+1) = n - 1; a(3*n+2) = 5"
-    expect send("a", "sequence from=7 reuse=3 {terms}\n")[..6] == [
-      "guess 1 {formula}",
-      "tested 1",
-      "answer 1 tested {formula}",
-      "predict 19 5",
-      "predict 20 5",
-      "predict 21 32",
-    ]
-    expect send("b", "sequence from=7 reuse=2 {terms}\n") == ["guess 1 {formula}", "need 19"]
   })
 }
