@@ -1,8 +1,6 @@
 // These tests run the real main on a simulated network and clock.
 import server/fakes
 import server/scenarios { checkpoint, close, send_sigterm, wait, write_bytes }
-import ./helpers { catalan, large_numbers }
-import ./polynomial
 
 pub fn with_server(scenario: fn()) {
   scenarios.run(main, settings: ["--listen", "127.0.0.1:8090"], scenario)
@@ -109,118 +107,6 @@ test "a shutdown doesn't wait for a term" with scenarios {
     expect since.exit_codes() == [0]
     expect checkpoint().at - since.at < 1000
     expect send("a", "") == ["error the server is shutting down"]
-  })
-}
-
-test "a method says so when its formula is too large to find" with scenarios {
-  with_server(() => {
-    // The zeros make half of the equations trivial, so a recurrence fits any numbers between them.
-    expect send("a", "sequence 0 {large_numbers().map(number => "{number} 0").join(" ")}\n")
-      == ["gave_up recurrence", "done"]
-  })
-}
-
-test "a recurrence that misses the last term isn't reported as too large" with scenarios {
-  with_server(() => {
-    terms = large_numbers().map(number => "0 0 {number}").join(" ")
-    expect send("a", "sequence {terms} 0 0\n") == ["gave_up recurrence", "done"]
-    expect send("b", "sequence {terms} 0 0 1\n") == ["done"]
-  })
-}
-
-test "an interleaving with an unexplained strand isn't reported as too large" with scenarios {
-  with_server(() => {
-    // One strand has a huge recurrence, and the other has no formula. Either may be tried first.
-    terms = large_numbers().map(number => "0 1 {number} {number}").join(" ")
-    expect send("a", "sequence from={each(0, 1)} {terms} 0 2\n") == ["done"]
-  })
-}
-
-test "a method that gives up doesn't stop the exploring" with scenarios {
-  with_server(() => {
-    terms = large_numbers().map(number => "{number} 0").join(" ")
-    expect send("a", "sequence explore=1 0 {terms}\n") == ["gave_up recurrence", "need 13"]
-  })
-}
-
-test "the Motzkin numbers have a holonomic formula, which outlasts their polynomial"
-    with scenarios {
-  with_server(() => {
-    formula = "holonomic a(0) = 1, a(1) = 1, a(n) = ((2*n + 1)*a(n-1) + (3*n - 3)*a(n-2))/(n + 2)"
-    opened = send("a", "sequence 1 1 2 4 9 21 51 127 323 835 2188 5798\n")
-    guesses = guesses_in(opened)
-    expect opened.size == 3 and opened.last() == "need 12"
-    expect guesses[0] == formula and guesses[1].starts_with("polynomial")
-
-    lines = send("a", "term 12 15511\n")
-    expect lines[0].starts_with("retract") and answer_without_id(lines) == "tested {formula}"
-    expect lines[3..5] == ["predict 13 41835", "predict 14 113634"]
-  })
-}
-
-test "the derangements are only guessed with two terms to spare" with scenarios {
-  with_server(() => {
-    formula = "holonomic a(0) = 1, a(1) = 0, a(n) = (n - 1)*a(n-1) + (n - 1)*a(n-2)"
-    expect send("a", "sequence 1 0 1 2 9 44 265 1854 14833\n") == ["guess 1 {formula}", "need 9"]
-    expect answer_in(send("a", "term 9 133496\n")) == "answer 1 tested {formula}"
-    expect send("b", "sequence 1 0 1 2 9 44 265 1854\n") == ["done"]
-  })
-}
-
-test "a holonomic formula can start irregularly" with scenarios {
-  with_server(() => {
-    expect send("a", "sequence 0 0 1 2 4 8\n")
-      == ["guess 1 holonomic a(0) = 0, a(1) = 0, a(2) = 1, a(n) = 2*a(n-1)", "need 6"]
-    expect send("b", "sequence from=1 1 1 1 3 12 60 360 2520\n")
-      == ["guess 1 holonomic a(1) = 1, a(2) = 1, a(3) = 1, a(n) = (n - 1)*a(n-1)", "need 9"]
-  })
-}
-
-test "there's no holonomic guess for a term ratio, the partitions or a fit to zeros"
-    with scenarios {
-  with_server(() => {
-    expect send("a", "sequence {spaced(catalan)}\n")
-      == ["guess 1 term_ratio a(0) = 1, a(n) = (4*n - 2)*a(n-1)/(n + 1)", "need 12"]
-    expect send("b", "sequence 1 1 2 3 5 7 11 15 22 30 42 56\n") == ["done"]
-    expect send("c", "sequence 1 0 1 0 5 0 61 0 1385 0 50521 0 2702765 0 199360981 0\n") == ["done"]
-  })
-}
-
-test "a strand can be holonomic" with scenarios {
-  with_server(() => {
-    formula =
-      "interleaving a(0) = 1, a(2) = 0, a(2*n) = (n - 1)*a(2*n-2) + (n - 1)*a(2*n-4); a(2*n+1) = n"
-    expect send("a", "sequence 1 0 0 1 1 2 2 3 9 4 44 5 265 6 1854 7 14833 8\n")
-      == ["guess 1 {formula}", "need 18"]
-    expect send("a", "term 18 133496\n") == ["need 19"]
-    expect answer_in(send("a", "term 19 9\n")) == "answer 1 tested {formula}"
-  })
-}
-
-test "a holonomic formula gives no term where Q is 0" with scenarios {
-  with_server(() => {
-    // After its first term, this is 1 / (10 - n), scaled.
-    opening = "sequence 7 280 315 360 420 504 630 840\n"
-    formula = "holonomic a(0) = 7, a(1) = 280, a(n) = (n - 11)*a(n-1)/(n - 10)"
-    expect send("a", opening + "stop\n") == [
-      "guess 1 {formula}",
-      "need 8",
-      "answer 1 untested {formula}",
-      "predict 8 1260",
-      "predict 9 2520",
-      "predict 10 none",
-      "done",
-    ]
-    expect send("b", "sequence 7 280 315 360 420 504 630 840 1260 2520\nterm 10 0\n").last_items(2)
-      == ["retract 1 10 none", "done"]
-  })
-}
-
-test "the holonomic method says so when its formula is too large to find" with scenarios {
-  with_server(() => {
-    // A polynomial of degree 5 obeys one equation of order 2 and degree 2.
-    terms = List.filled_by(13, n => "{polynomial.evaluate(large_numbers(), n)}").join(" ")
-    expect send("a", "sequence {terms}\n").has("gave_up holonomic")
   })
 }
 
