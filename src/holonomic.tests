@@ -81,8 +81,8 @@ test "terms that are multiples of the primes don't hide a rule" {
 test "the Motzkin numbers have a holonomic formula, which outlasts their polynomial"
     with scenarios {
   with_server(() => {
-    formula = "holonomic a(0) = 1, a(1) = 1, a(n) = ((2*n + 1)*a(n-1) + (3*n - 3)*a(n-2))/(n + 2)"
-    opened = send("a", "sequence 1 1 2 4 9 21 51 127 323 835 2188 5798\n")
+    formula = "holonomic a(0) = 1, a(1) = 1, {motzkin_rule}"
+    opened = send("a", "sequence {spaced(motzkin)}\n")
     guesses = guesses_in(opened)
     expect opened.size == 3 and opened.last() == "need 12"
     expect guesses[0] == formula and guesses[1].starts_with("polynomial")
@@ -96,9 +96,9 @@ test "the Motzkin numbers have a holonomic formula, which outlasts their polynom
 test "the derangements are only guessed with two terms to spare" with scenarios {
   with_server(() => {
     formula = "holonomic a(0) = 1, a(1) = 0, a(n) = (n - 1)*a(n-1) + (n - 1)*a(n-2)"
-    expect send("a", "sequence 1 0 1 2 9 44 265 1854 14833\n") == ["guess 1 {formula}", "need 9"]
+    expect send("a", "sequence {spaced(derangements)}\n") == ["guess 1 {formula}", "need 9"]
     expect answer_in(send("a", "term 9 133496\n")) == "answer 1 tested {formula}"
-    expect send("b", "sequence 1 0 1 2 9 44 265 1854\n") == ["done"]
+    expect send("b", "sequence {spaced(derangements[..8])}\n") == ["done"]
   })
 }
 

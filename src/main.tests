@@ -1,4 +1,5 @@
-// These tests run the real main on a simulated network and clock.
+// Helpers that run the real main on a simulated network and clock, and then the tests of waiting
+// and of shutting down. The protocol's other rules each have a file in rules/.
 import server/fakes
 import server/scenarios { checkpoint, close, send_sigterm, wait, write_bytes }
 
@@ -46,14 +47,6 @@ pub const not_a_term = "a term is an integer of at most 1000 digits"
 
 pub fn expected_term(n: Int) -> Text { "expected: term {n} VALUE, or stop" }
 
-test "a call that never opens is dropped" with scenarios {
-  with_server(() => {
-    expect send("a", "sequence 1 2") == []
-    wait(2m)
-    expect send("a", "") == ["error no whole line arrived in time"]
-  })
-}
-
 test "a term may take a month, and other calls go on meanwhile" with scenarios {
   with_server(() => {
     expect send("slow", squares) == squares_guessed
@@ -64,6 +57,15 @@ test "a term may take a month, and other calls go on meanwhile" with scenarios {
     expect send("quick", squares + "term 5 26\n").last() == "done"
     wait(24h * 30)
     expect send("slow", "term 5 26\n").has("tested 1")
+  })
+}
+
+test "a term may still take a month after a slip or a blank line" with scenarios {
+  with_server(() => {
+    expect send("a", squares) == squares_guessed
+    _ = send("a", each("x\n", "\n", "x\n \n"))
+    wait(24h * 30)
+    expect send("a", "term 5 26\n").has("tested 1")
   })
 }
 
@@ -89,6 +91,14 @@ test "a waiting call keeps its place when the server is full" with scenarios {
   })
 }
 
+test "a call that never opens is dropped" with scenarios {
+  with_server(() => {
+    expect send("a", "sequence 1 2") == []
+    wait(2m)
+    expect send("a", "") == ["error no whole line arrived in time"]
+  })
+}
+
 test "a term that stalls partway ends the call, and is never used" with scenarios {
   with_server(() => {
     expect send("a", squares + "term 5 2") == squares_guessed
@@ -107,15 +117,6 @@ test "a shutdown doesn't wait for a term" with scenarios {
     expect since.exit_codes() == [0]
     expect checkpoint().at - since.at < 1000
     expect send("a", "") == ["error the server is shutting down"]
-  })
-}
-
-test "a term may still take a month after a slip or a blank line" with scenarios {
-  with_server(() => {
-    expect send("a", squares) == squares_guessed
-    _ = send("a", each("x\n", "\n", "x\n \n"))
-    wait(24h * 30)
-    expect send("a", "term 5 26\n").has("tested 1")
   })
 }
 
