@@ -17,6 +17,11 @@ pub data Rule {
 // formula that isn't an interleaving has one strand.
 pub data Formula { first_index: Size, strands: List<Rule> } where strands.size >= 1
 
+// How many terms come before a strand's first, where `stride` strands take turns.
+pub fn strand_start(first_index: Int, stride: Int, strand: Int) -> Int {
+  (strand - first_index).floor_mod(stride)
+}
+
 // What the terms in `earlier` contribute to the next one, where a strand has every `stride`th term.
 spec fn weighted_sum(weights: [Polynomial], m: Int, earlier: [Integer], stride: Int) -> Int {
   if weights.size == 0 { return 0 }

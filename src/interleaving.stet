@@ -1,6 +1,6 @@
 // Explains a sequence as several simpler ones that take turns.
 import big { Integer }
-import ./formula { Formula, Rule }
+import ./formula { Formula, Rule, strand_start }
 import ./method { Method }
 import ./relation { TooLarge }
 
@@ -17,7 +17,7 @@ pub fn fit(terms: [Integer], first_index: Size) -> Formula? {
 fn fit_strands(terms: [Integer], first_index: Size, stride: Size) -> Formula? {
   var strands = List<Rule>(), too_large: TooLarge? = none
   for strand in 0..stride {
-    start = (strand - first_index).floor_mod(stride)
+    start = strand_start(first_index, stride, strand)
     own_terms =
       List.filled_by((terms.size - start).ceil_div(stride), step => terms[start + step * stride])
     rule = smallest_rule(own_terms, (first_index + start) / stride) catch failure {

@@ -1,6 +1,6 @@
 // Writes formulas as a mathematician would type them.
 import big { Integer }
-import ./formula { Formula, Rule }
+import ./formula { Formula, Rule, strand_start }
 
 // One of the products that a sum adds or subtracts.
 data Summand { is_negative: Bool, product: Text }
@@ -13,7 +13,7 @@ pub fn write(formula: Formula) -> Text {
 fn write_strand(formula: Formula, strand: Int) -> Text {
   stride = formula.strands.size
   rule = formula.strands[strand]
-  first_seed = formula.first_index + (strand - formula.first_index).floor_mod(stride)
+  first_seed = formula.first_index + strand_start(formula.first_index, stride, strand)
 
   var text = ""
   for step, seed in rule.seeds { text.add("a({first_seed + step * stride}) = {seed}, ") }

@@ -1,7 +1,7 @@
 // Works out which of an opening's last terms a guess didn't need, by fitting again without them.
 import big { Integer }
 import cores
-import ./formula { Formula }
+import ./formula { Formula, strand_start }
 import ./method { Method }
 import ./notation
 import ./race { Interrupted }
@@ -52,7 +52,7 @@ fn has_terms_to_spare(formula: Formula, count: Size) -> Bool {
 
   stride = formula.strands.size
   for strand, rule in formula.strands {
-    start = (strand - formula.first_index).floor_mod(stride)
+    start = strand_start(formula.first_index, stride, strand)
     if start + stride * rule.size() >= count { return false }
     proof counts_rounds(formula.first_index, count, stride, strand, rule.size())
   }

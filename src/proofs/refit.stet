@@ -4,13 +4,13 @@ part of refit
 // A strand has one term at its start, and one more for each whole round after that.
 proof fn counts_rounds(first_index: Int, count: Int, stride: Int, strand: Int, rounds: Int) {
   require 0 <= first_index, 0 <= count, 0 <= strand < stride
-  require (strand - first_index).floor_mod(stride) + stride * rounds < count
+  require strand_start(first_index, stride, strand) + stride * rounds < count
   claim range_list(0, count).count(at => (first_index + at) % stride == strand) > rounds
   decreases count
 
   last = count - 1
   if rounds >= 0 {
-    start = (strand - first_index).floor_mod(stride)
+    start = strand_start(first_index, stride, strand)
     spare = start + stride * rounds
 
     // The term at `spare` is the strand's, so leaving it off takes away a round.
