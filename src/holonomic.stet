@@ -3,7 +3,7 @@
 //     Q(n) * a(n) = P1(n) * a(n-1) + ... + Pk(n) * a(n-k)
 import big { Integer }
 import ./formula { Rule }
-import ./polynomial { Polynomial }
+import ./polynomial { Sides }
 import ./relation { Column, Table }
 
 const max_order = 10
@@ -99,16 +99,10 @@ fn Shape.rule(self, terms: [Integer], take coefficients: List<Integer>) -> Rule 
   var padded = coefficients
   padded.grow_to(@coefficient_count(), Integer.from_int(0))
 
-  // Make Q's leading coefficient positive, and move each P to the other side.
-  leading = padded[..width].last_where(each => not each.is_zero()) else panic("Q isn't 0")
-  sign = leading.sign()
+  Sides { left, right } = polynomial.move_across(padded, width)
   Rule {
     seeds: terms[..@seed_count],
-    divisor: scaled(padded[..width], sign),
-    weights: List.filled_by(@order, back => scaled(padded[(back + 1) * width..][..width], -sign)),
+    divisor: left,
+    weights: List.filled_by(@order, back => copy right[back * width..][..width]),
   }
-}
-
-fn scaled(coefficients: [Integer], factor: Int) -> Polynomial {
-  coefficients.map(each => each.mul_int(factor))
 }

@@ -20,3 +20,16 @@ pub fn evaluate(coefficients: [Integer], x: Int) -> Integer {
 
   total
 }
+
+pub data Sides { left: Polynomial, right: List<Integer> }
+
+// Turns Q + R = 0 into Q = -R, scaled so that Q's leading coefficient is positive. Q has the first
+// `left_size` coefficients, and R the rest. Both keep their leading zeros.
+pub fn move_across(coefficients: [Integer], left_size: Size) -> Sides {
+  left = coefficients[..left_size]
+  sign = (left.last_where(each => not each.is_zero()) else panic("Q isn't 0")).sign()
+  Sides {
+    left: left.map(each => each.mul_int(sign)),
+    right: coefficients[left_size..].map(each => each.mul_int(-sign)),
+  }
+}

@@ -1,7 +1,7 @@
 // Fits ratios of polynomials in n, either to the terms or to the steps between them.
 import big { Integer }
 import ./formula { Rule }
-import ./polynomial { Polynomial }
+import ./polynomial { Polynomial, Sides }
 import ./relation { Column, Table, TooLarge }
 
 // Returns the smallest a(n) = P(n) / Q(n) that leaves a term to spare, unless that's a polynomial.
@@ -71,12 +71,8 @@ fn smallest_ratio(
     // P is 0 here, which only fits where Q is 0 too, or a term is.
     if coefficients.size <= denominator_size { break }
 
-    // Make Q's leading coefficient positive, and move P to the other side.
-    sign = coefficients[denominator_size - 1].sign()
-    ratio = Ratio {
-      denominator: coefficients[..denominator_size].map(each => each.mul_int(sign)),
-      numerator: coefficients[denominator_size..].map(each => each.mul_int(-sign)),
-    }
+    Sides { left, right } = polynomial.move_across(coefficients, denominator_size)
+    ratio = Ratio { numerator: right, denominator: left }
 
     // With a larger Q, only a smaller P can give more than a multiple of this ratio.
     max_numerator_size = ratio.numerator.size - 1
