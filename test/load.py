@@ -5,7 +5,8 @@ import socket
 from concurrent.futures import ThreadPoolExecutor
 from math import comb
 
-from harness import ADDRESS, audited_call, investigate, server
+from audit import audited_call
+from harness import ADDRESS, investigate, server
 
 FIRST = 1_000_000
 rng = random.Random(1)

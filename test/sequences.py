@@ -4,7 +4,9 @@ import random
 from concurrent.futures import ThreadPoolExecutor
 from math import comb, factorial, prod
 
-from harness import ADDRESS, LARGEST_TERM, METHODS, audited_call, investigate, opening_guesses, server, sizes
+from audit import LARGEST_TERM, METHODS, audited_call, opening_guesses
+from harness import ADDRESS, investigate, server
+from sizes import sizes
 
 
 def fibonacci(n):
