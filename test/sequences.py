@@ -57,17 +57,26 @@ def check_random(seed, explore=0):
     return audited_call(terms.get, count, first, rng.randint(1, 3), explore)[0]
 
 
+def drawn_coefficients(rng, large):
+    """Returns up to three, which have any sign and are often 0 or 1."""
+    return rng.choices([-12, -2, -1, 0, 1, 1, 3, large], k=rng.randint(1, 3))
+
+
+def drawn_polynomial(rng, large, count):
+    """Returns its first `count` values."""
+    coefficients = drawn_coefficients(rng, large)
+    return [sum(c * n**power for power, c in enumerate(coefficients)) for n in range(count)]
+
+
+def drawn_divisor(rng, large, count):
+    values = drawn_polynomial(rng, large, count)
+    return drawn_divisor(rng, large, count) if 0 in values else values
+
+
 def hidden_strand(rng, count):
-    """Returns the terms of a drawn formula, whose coefficients have any sign and are often 0 or 1."""
-    def drawn():
-        return rng.choices([-12, -2, -1, 0, 1, 1, 3, 10**20], k=rng.randint(1, 3))
-
-    def values(coefficients):
-        return [sum(c * n**power for power, c in enumerate(coefficients)) for n in range(count)]
-
-    top, bottom = values(drawn()), values(drawn())
-    while 0 in bottom:
-        bottom = values(drawn())
+    """Returns the terms of a drawn formula."""
+    large = 10**20
+    top, bottom = drawn_polynomial(rng, large, count), drawn_divisor(rng, large, count)
 
     method = rng.choice(METHODS[:4])
     if method == "polynomial":
@@ -77,8 +86,8 @@ def hidden_strand(rng, count):
     if method == "term_ratio":
         return [prod(top[:n]) * prod(bottom[n:]) for n in range(count)]
 
-    terms = drawn()
-    weights = drawn()[: len(terms)]
+    terms = drawn_coefficients(rng, large)
+    weights = drawn_coefficients(rng, large)[: len(terms)]
     while len(terms) < count:
         terms.append(sum(weight * terms[-1 - back] for back, weight in enumerate(weights)))
     return terms
@@ -98,13 +107,9 @@ def check_holonomic(seed):
     rng = random.Random(seed)
     first, stride, count = rng.choice([0, 1, 5, 999_999]), rng.choice([1, 1, 2]), 45
 
-    def drawn():
-        coefficients = rng.choices([-12, -2, -1, 0, 1, 1, 3, 10**9], k=rng.randint(1, 3))
-        return [sum(c * n**power for power, c in enumerate(coefficients)) for n in range(count)]
-
-    bottom, weights = drawn(), [drawn() for _ in range(rng.randint(1, 3))]
-    while 0 in bottom:
-        bottom = drawn()
+    large = 10**9
+    bottom = drawn_divisor(rng, large, count)
+    weights = [drawn_polynomial(rng, large, count) for _ in range(rng.randint(1, 3))]
     strand = [prod(bottom) * rng.randint(-9, 9) for _ in range(len(weights) + rng.randint(0, 3))]
     for n in range(len(strand), count):
         strand.append(sum(weight[n] * strand[n - 1 - back] for back, weight in enumerate(weights)) // bottom[n])
