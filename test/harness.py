@@ -1,6 +1,7 @@
-"""Starts the built server, and imports the notebook's client."""
+"""Starts the built server, and makes calls to it."""
 import contextlib
 import os
+import socket
 import subprocess
 import sys
 from pathlib import Path
@@ -24,3 +25,11 @@ def server():
         assert process.wait(10) == 0, "the server didn't stop cleanly"
     finally:
         process.kill()
+
+
+def call_waiting_for_a_term():
+    call = socket.create_connection(ADDRESS, timeout=60)
+    call.sendall(b"sequence from=1 2 5 10 17\n")
+    lines = call.makefile()
+    assert lines.readline().startswith("guess") and lines.readline() == "need 5\n"
+    return call, lines

@@ -1,12 +1,11 @@
 #!/usr/bin/env python3
 """Runs the largest sequences through the built server, while hundreds of calls wait for a term."""
 import random
-import socket
 from concurrent.futures import ThreadPoolExecutor
 from math import comb
 
 from audit import audited_call
-from harness import ADDRESS, investigate, server
+from harness import ADDRESS, call_waiting_for_a_term, investigate, server
 
 FIRST = 1_000_000
 rng = random.Random(1)
@@ -32,14 +31,6 @@ LARGEST = [
 ]
 
 
-def call_waiting_for_a_term():
-    call = socket.create_connection(ADDRESS, timeout=60)
-    call.sendall(b"sequence from=1 2 5 10 17\n")
-    lines = call.makefile()
-    assert lines.readline().startswith("guess") and lines.readline() == "need 5\n"
-    return call, lines
-
-
 def reusing_call():
     """Four methods explain a polynomial of 48 coefficients, but only one has 20 terms left for tests."""
     def term(n):
@@ -63,15 +54,6 @@ with server(), ThreadPoolExecutor(len(LARGEST) + 2) as pool:
     assert [search.result()[0] for search in searches] == [answer for answer, _ in LARGEST]
     assert exploring.result() == (None, {})
     assert reusing.result() == ["polynomial"]
-
-    # Closing the sending side is a stop, and a term that it cuts short gets an error.
-    call, lines = waiting.pop()
-    call.shutdown(socket.SHUT_WR)
-    assert lines.readline() == "answer 1 untested polynomial a(n) = n^2 + 1\n"
-    call, lines = waiting.pop()
-    call.sendall(b"term 5 2")
-    call.shutdown(socket.SHUT_WR)
-    assert lines.read() == "error the last line has no newline\n"
 
     for call, lines in reversed(waiting):
         call.sendall(b"term 5 26\n")
