@@ -32,7 +32,6 @@ Calls:
 - White space in a blank line may be any of Unicode's. A comma isn't white space.
 - Leading zeros count towards a term's 1,000 digits. With no guess, the server can't tell how long the
   next term is, so it may ask for one that's too long to send.
-- The opening line, and the rest of any line that has begun, may not stall for more than 60 seconds.
 - A waiting call is never dropped to make room. If waiting calls fill the server, new calls get an error.
 - A shutdown doesn't wait for a term, and waits at most a few seconds for a search. The call ends with
   an error, and can be opened again later with up to 100 of its terms.

@@ -1,51 +1,75 @@
 # Guess the Sequence
 
-A TCP server that races exact methods to explain an integer sequence, and calls back for fresh terms
-to test the survivors.
+You've counted the first dozen cases of something, and you suspect that there's a formula. This server
+looks for one. You send it the terms, and it tries several kinds of formula at once, in exact arithmetic.
 
-## Running it
+A formula can fit by coincidence, so the server then asks you to compute another term, and drops each guess
+that got it wrong. You may take as long as you need. It ends with the simplest formula that's left, and
+what that predicts for the next ten terms.
+
+## Asking a question
+
+Build the server and start it:
 
     stet build
     tmp/main --listen 127.0.0.1:9000
 
-Then, in another terminal, `python3 client/notebook.py` makes this call about the regions in Moser's
-circle problem. The notebook sends the lines marked `>`.
+It saves nothing, and has no sign-in or encryption, so listen on an address that you trust.
 
-    > sequence from=1 tests=1 1 2 4 8 16
-      guess 1 recurrence a(1) = 1, a(n) = 2*a(n-1)
-      need 6
-    > term 6 31
-      retract 1 6 32
-      guess 2 polynomial a(n) = (n^4 - 6*n^3 + 23*n^2 - 18*n + 24)/24
-      need 7
-    > term 7 57
-      tested 2
-      answer 2 tested polynomial a(n) = (n^4 - 6*n^3 + 23*n^2 - 18*n + 24)/24
-      predict 8 99
-      ...
-      predict 17 2517
-      done
+Do the Catalan numbers 1, 1, 2, 5, 14, ... obey a simple rule? To ask, paste this into another terminal,
+in this folder. It gives the Python client a function that computes a term, and has it send the first 12.
 
-In a notebook that has client/ on its path, pass `investigate` the function that computes a term:
+```sh
+PYTHONPATH=client python3 - <<'END'
+from math import comb
+from notebook import investigate
 
-    from math import comb
-    from notebook import investigate
+for line in investigate(lambda n: comb(2 * n, n) // (n + 1), 12):
+    print(line)
+END
+```
 
-    for line in investigate(lambda n: comb(2 * n, n) // (n + 1), 12):
-        print(line)
+It prints:
 
-It also takes the options below, as `first`, `tests`, `explore` and `reuse`. With `explore=5`, it computes
-up to five more terms if nothing fits. With `reuse=1`, the twelfth Catalan number is the test, and it
-computes no more.
+```text
+guess 1 term_ratio a(0) = 1, a(n) = (4*n - 2)*a(n-1)/(n + 1)
+need 12
+tested 1
+answer 1 tested term_ratio a(0) = 1, a(n) = (4*n - 2)*a(n-1)/(n + 1)
+predict 13 742900
+predict 14 2674440
+predict 15 9694845
+predict 16 35357670
+predict 17 129644790
+predict 18 477638700
+predict 19 1767263190
+predict 20 6564120420
+predict 21 24466267020
+predict 22 91482563640
+done
+```
+
+The server guessed a formula and asked for a(12). The client computed it, and the formula had it right.
+
+That's all that `tested` promises: the formula gives every term that you supplied, including at least one
+that wasn't used to fit it. It isn't a proof, and the very next term could refute it. An `untested` answer
+gives your terms too, but hasn't passed all its tests. If no formula fits, there's no `answer` line.
+
+`investigate` also takes the options below, as `first`, `tests`, `explore` and `reuse`. With `tests=3`, a
+formula has to predict three terms. With `explore=5`, the client computes up to five more terms if nothing
+fits. With `reuse=1`, the twelfth Catalan number is the test, and it computes no more.
 
 If the server refuses a term, such as `4.0`, the client doesn't compute it again. It stops the call, yields
 the remaining lines with any answer, and then raises the reason as a `RuntimeError`.
 
-The server saves nothing, and has no sign-in or encryption, so listen on an address that you trust.
+In a notebook, run `import sys; sys.path.append("client")` first, with the path to that folder. To see a
+guess refuted, run `python3 client/notebook.py`, whose sequence starts 1, 2, 4, 8, 16 and goes on with 31.
 
 ## The protocol
 
-Each connection is a call about one sequence, in lines of text. Spaces or commas separate words.
+Each connection is a *call* about one sequence, in lines of text over TCP. Spaces, tabs or commas separate
+words. The notebook's first line is its *opening*, and a line that answers a `need` is a *reply*. A guess
+*stands* until it's retracted.
 
 | The notebook sends | Meaning |
 |-|-|
@@ -61,28 +85,32 @@ Each connection is a call about one sequence, in lines of text. Spaces or commas
 | `retract ID N VALUE` | The guess predicted VALUE for a(N), which was wrong. |
 | `tested ID` | The guess has predicted enough terms, fresh or reused. A later term can still refute it. |
 | `gave_up METHOD` | The method's formula would have coefficients of more than 2,000 digits. |
-| `answer ID STATUS METHOD FORMULA` | The simplest survivor, which is `tested` or `untested`. It's left out if no guess stands. |
+| `answer ID STATUS METHOD FORMULA` | The simplest standing guess, which is `tested` or `untested`. It's left out if no guess stands. |
 | `predict N VALUE` | One of the answer's next ten terms. |
 | `done` | The call is over. |
 | `error REASON` | The call is over, with no answer. |
 
-While the server waits for a term, it skips a line that's only white space. Any other line that isn't that
-term or `stop` is refused, and the server asks again, which counts towards none of the limits below. The
-third such line for one term gets an `error` instead. These get one at once: a bad opening, a line that's
-too long or stalls, and the requested term if it's an integer of over 1,000 digits.
+A call opens with 1 to 100 terms, and each term has up to 1,000 digits, not counting its sign. `from` is 0
+to 1,000,000, `tests` is 1 to 20, and `explore` and `reuse` are each 0 to 50.
 
-Every line ends with a newline. If the notebook closes its sending side partway through a line that the
-server is waiting for, that line may have been cut short, so the call ends with
-`error the last line has no newline`. A part that's only white space, or is `stop` after a `need`, is
-taken as just the close. A call that closes with no opening is sent nothing.
+### When the server asks
+
+After each fresh term, the methods that have no standing guess race again. The server asks for terms
+until the simplest standing guess is tested, no guess stands, or it has asked for 50. The limit of 50 holds
+even when the tests need more, as an interleaving of three strands does with `tests=20`.
+The answer is then `untested`.
+
+The asking also ends, as if by `stop`, when the simplest standing guess predicts more than 1,000 digits for
+the next term, since that term would get an `error`. If it predicts no integer, the server still asks.
+
+A term counts as supplied only if it's in the opening line or answers a `need`. One that's sent early
+and never asked for is ignored, even if it contradicts the answer.
 
 A predicted VALUE is `none` where the formula gives no integer, and the predictions end there. Even a tested
 formula may predict `none` where the sequence goes on. The first 12 terms of (n - 12)·n! test a term ratio
 that's 0/0 at a(13), although that term is 13!.
 
-After each fresh term, the methods that have no standing guess race again. The server asks for terms
-until the simplest survivor is tested, no guess stands, or it has asked for 50. The limit of 50 holds
-even when the tests need more, as three strands with `tests=20` do. The answer is then `untested`.
+### Exploring and reusing
 
 With `explore=M`, a call that has no standing guess goes on, whether at its opening or after a
 retraction. The server asks for the next term, and every method races again. It does that at most M
@@ -103,15 +131,23 @@ reuses one term, and `sequence reuse=2 1 2 3` reuses none. R may be more than th
   Requests and predictions still begin after the opening's last term.
 - A reused term counts towards neither the 50 nor M, and a guess that's made later in the call reuses none.
 
-The asking also ends, as if by `stop`, when the simplest survivor predicts more than 1,000 digits for
-the next term, since that term would get an `error`. The sign isn't a digit. If it predicts no integer, the
-server still asks.
+### Mistakes
 
-A term counts as supplied only if it's in the opening line or answers a `need`. One that's sent early
-and never asked for is ignored, even if it contradicts the answer.
+While the server waits for a term, it skips a line that's only white space. Any other reply that isn't that
+term or `stop` is a *slip*. It's refused, and the server asks again, which counts towards neither the 50
+nor M. The third slip for one term gets an `error` instead. These get one at once: a bad opening, a line
+that's too long, and the requested term if it's an integer of over 1,000 digits.
 
-A call opens with up to 100 terms, each term has up to 1,000 digits, `from` is 0 to 1,000,000,
-`tests` is 1 to 20, and `explore` and `reuse` are each 0 to 50.
+If the opening, or any line that has begun, stalls for more than 60 seconds, the call gets an `error`. TCP
+keepalive can also drop a notebook that goes off the network while it computes.
+
+Every line ends with a newline. If the notebook closes its sending side partway through a line that the
+server is waiting for, that line may have been cut short, so the call ends with
+`error the last line has no newline`. A part that's only white space, or is `stop` after a `need`, is
+taken as just the close.
+
+A call that opens like a browser's request, as with `GET / HTTP/1.1`, is closed, and the server sends it
+nothing. So is a call that closes with no opening.
 
 Write numbers without thousands separators. A comma is *doubtful* if it has a digit just before it, and
 exactly three digits just after it, with no further digit. An opening line gets just
@@ -140,8 +176,8 @@ zeros, less one for each equation's scale. The simplest formula is the smallest,
 method that's higher in the table. A method only guesses a formula that's smaller than the number of
 terms, since anything can be fitted without a term to spare.
 
-Each strand of an interleaving is explained by one of the other methods. It needs its own term to
-spare, or two if it's holonomic, and has to predict its own K terms.
+An interleaving is several sequences that take turns, called its *strands*. Each is explained by one of the
+other methods. It needs its own term to spare, or two if it's holonomic, and has to predict its own K terms.
 
 A holonomic formula is a recurrence whose coefficients are polynomials in n:
 
@@ -162,105 +198,55 @@ lowest degree. If that one has s = k, and also k = 1 or d = 0, it makes no guess
 ratio or a recurrence. The formula is written solved for a(n), with whole coefficients that have no
 common factor, and with Q's leading coefficient positive.
 
-## What's proved, and what's only tested
-
-The proofs start from the terms and options as the server read them. They leave out how lines are read,
-how a formula is written and how its size is counted, which are only tested. They also assume that a call
-keeps just one record of its terms and guesses, and they rely on the claims of Stet's libraries. They
-don't rule out a panic, which ends only its call.
-
-Proved, in src/formula.stet and src/inquiry.stet:
-
-- Every standing guess reproduces the opening terms and each term that was asked for, in exact
-  arithmetic, with no rounding and no 0/0. The methods themselves aren't proved: each formula is checked
-  on every call before it may stand, and the check is proved to accept just the formulas that reproduce
-  the terms.
-- A standing guess counts as tested exactly when each of its strands has predicted K terms that came
-  after those that the guess was made from.
-- A fresh term removes just the guesses that didn't predict it, and no two standing guesses share an id.
-- No standing guess is smaller than the answer, and a tie goes by method, so the order in which the same
-  guesses arrive doesn't change which method wins. That the methods rank as in the table is only tested.
-- Predictions follow from the formula, and only stop early where it gives no integer, however large.
-
-Proved, in src/holonomic.stet:
-
-- A holonomic formula has two terms to spare among those that the method was given, without counting
-  zeros after its starting terms. That a strand is given just its own terms is only tested.
-
-Proved, in src/refit.stet, src/inquiry.stet and src/call.stet:
-
-- Terms are only reused if the guess's method makes the same guess without them. That's checked on every
-  call, by running the method again and comparing the written formulas. It's proved that no term is reused
-  unless this check passes, but the check itself is only tested.
-- Even without the reused terms, each strand has a term to spare.
-- With `reuse=R`, at most the last R terms are reused, and only before the first `need`. That as many are
-  reused as can be is only tested.
-- Reusing leaves the terms, and each guess's id, method and formula, as they were. It never turns a
-  tested answer into one that needs a term. That the whole call asks for no more terms is only tested.
-- When terms are reused for a guess, a `tested` line is sent just if the guess is then tested.
-
-Proved, in src/evidence.stet, src/output.stet and src/call.stet:
-
-- A fresh term's lines are a `retract` for each guess that missed it, and a `tested` for each that has
-  just become tested, and no others. The `answer` line names the simplest survivor with its true status,
-  and the `predict` lines have its predictions.
-- Each term that's read is recorded once, and its lines are sent before the next `need` or the answer. A
-  guess is sent as soon as it stands, and not before.
-- Each whole reply that's read is blank, a stop, a term that's recorded or a slip that gets its `refused`
-  line, or else the call ends with no answer. Only a reply that's read as a term is recorded. The server
-  asks again at most twice, and only for the same term. Which lines are slips, that two are allowed, and
-  that the `error` arrives are only tested.
-- The server never asks for a term that the simplest survivor predicts to have more than 1,000 digits.
-  That it accepts every term of up to 1,000 is only tested.
-- With `explore=M`, the server never asks for more than M terms while no guess stands. That it goes on
-  asking until M is used up is only tested.
-- The server sets no time limit on the wait for a term. But a line that has begun may not stall for more
-  than 60 seconds, and TCP keepalive can drop a notebook that goes off the network.
-- Calls share no terms or guesses. The compiler checks that a call uses only the network, the clock and
-  tasks.
-- A call is ready for a shutdown's `error` line whenever it starts to search or to wait for a term. That
-  the error arrives is only tested.
-
-Only tested:
-
-- That each method finds its smallest formula. src/plain_search.tests tries every shape of formula in
-  exact integers, and the methods have to agree with it on every sequence of up to seven terms from -1,
-  0 and 1, and on drawn ones of up to 14. Drawn formulas of each kind are also hidden and expected
-  back. The holonomic method is also compared on drawn formulas with irregular starts, of up to 28
-  terms. Longer searches only have examples.
-- That the terms determine a holonomic formula. The plain search requires it, and the audit below checks
-  it for each such guess and strand. The method rules shapes out modulo three primes, which it draws by
-  a hash of the terms. If all three were unlucky it could miss a formula, or take a larger one, but never
-  one that breaks its rules.
-- That a method only gives up if it has a formula. The same search has to find one, on every repeating
-  pattern of up to four zeros and large terms. The two ratios never give up on those. They have examples,
-  and the term ratio is held to the search on large terms that reach 0. The holonomic method is also held
-  to it on a polynomial with large coefficients.
-- That the notebook's lines are read correctly, that a printed formula is the one that was checked, and
-  that terms are asked for when they should be. test/harness.py audits every line of over 4,400 calls.
-  It evaluates the printed formulas with Python's fractions, counts their sizes from their text, and
-  checks that the answer is the simplest one standing.
-- That `reuse` works as a whole. For 1,000 of those calls, the audit works out each guess's reused terms
-  from calls with shorter openings. It also compares the guesses, and the number of terms that are asked
-  for, with a call that has no `reuse`.
-- That a last line with no newline gets an error. src/main.tests cuts a call off at every byte.
-- That refused and blank lines change nothing else. src/main.tests draws them into a call, and compares it
-  with one that has none. test/refusals.py checks what the client does with a refusal.
-- That thousands separators get an error. src/request.tests draws rows of grouped numbers, and checks the
-  rule on lines of three words with each kind of gap.
-- That waiting for a term delays no other call. test/load.py keeps 500 calls waiting while it runs the
-  largest sequences. A waiting call does hold a connection, and keeps it when the server is full.
-- That a shutdown ends each call with an error, even during a search before or after a fresh term
-  (test/shutdown.py).
-- That a search which rules out many large ratios takes about as long as one that finds a ratio, or less
-  (test/search_time.py).
+The holonomic method rules formulas out modulo three primes, which it draws by a hash of the terms. If all
+three were unlucky it could miss a formula, or take a larger one, but never one that breaks its rules.
 
 A search takes a few milliseconds for a dozen terms, and up to a few seconds at the limits. Searches share
-the processors, so dozens of the largest at once can hold up a small one for a few seconds. With `reuse`, each
-guess's method runs again on fewer terms, usually once or twice, and at most R times.
+the processors, so dozens of the largest at once can hold up a small one for a few seconds. With `reuse`,
+each guess's method runs again on fewer terms, usually once or twice, and at most R times.
+
+## What's proved, and what's only tested
+
+`stet prove` proves these, for the terms and options as the server read them:
+
+- Every standing guess gives all the supplied terms exactly. Each formula is checked on every call before
+  it may stand, and that check is proved. A fresh term retracts just the guesses that missed it.
+- A guess is called tested just when each of its strands has predicted K terms after those that it was
+  fitted to.
+- No standing guess is smaller than the answer, and a tie goes by method and not by who finished first.
+  The predictions follow from the answer's formula.
+- A holonomic formula has two terms to spare among those that its method was given.
+- At most the opening's last R terms are reused, and only after a check, on every call, that the method
+  makes the same guess without them.
+- Each whole reply that's read is recorded once, is refused or ends the call, unless it's blank.
+- The server never asks for more than M terms while it has no guess, or for a term that the simplest
+  standing guess predicts to have over 1,000 digits.
+- The server sets no time limit on the wait for a term, and calls share no terms or guesses.
+
+The proofs assume that a call keeps just one record of its terms and guesses, and they rely on the claims of
+Stet's libraries. They don't rule out a panic, which ends only its call.
+
+These are only tested, by `stet test --scripts`:
+
+- Your lines are read as this page says, and each mistake gets its `refused` or its `error`.
+- The formula that's printed is the one that was checked, and its size and its rank in a tie are as in the
+  table. A separate program audits every line of thousands of calls.
+- Each method finds its smallest formula by the rules above, and only gives up if it has one. That includes
+  giving each strand its own terms, and that the terms determine a holonomic formula. The methods are
+  compared with a slow, plain search on up to 28 terms, and longer searches only have examples.
+- The server asks for a term whenever it should, stops at 50, and accepts any of up to 1,000 digits.
+- The check behind `reuse` is right, as many terms are reused as can be, and the server asks for no more
+  terms than it would without it.
+- Waiting for a term delays no other call, ruling formulas out doesn't make a search far longer, and a
+  shutdown ends each call with an `error`.
 
 ## The code
 
-src/call.stet runs a call, with request.stet and output.stet for its lines. race.stet runs the methods
-that method.stet lists, and refit.stet runs one again to find the terms that can be reused. relation.stet
-is the linear algebra behind the recurrences, the ratios and the holonomic formulas.
+Start at src/call.stet, which runs a call. request.stet reads the notebook's lines, and output.stet writes
+the server's. inquiry.stet holds a call's terms and guesses, and evidence.stet records each test of them.
+race.stet runs the methods that method.stet lists, and refit.stet runs one again to find the terms that can
+be reused. relation.stet is the linear algebra behind the recurrences, the ratios and the holonomic formulas.
+
+A module's tests are beside it, and src/rules/ has a file of tests for each part of the protocol. The
+scripts in test/ run the built server. The spec functions, src/plain_search.tests and test/audit.py have to
+stay independent of the code that they check, even where they look like copies of it.
