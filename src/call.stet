@@ -43,7 +43,7 @@ fn converse(edit connection: Connection) {
   claim never uses Inquiry.backdate except [evidence.record_reuse]
   claim never uses Inquiry.add_term except [evidence.record_term]
 
-  // Each kind of line is only written when it's due, and nothing else is sent.
+  // These lines are only written when they're due, and only what was written is sent.
   claim before output.guess(made) { last Inquiry.propose returned some(made) }
   claim before output.need(index) { has_caught_up() and may_ask_for(index) }
   claim before output.refusal(_, index) { last output.need(index) returned _ }
